@@ -1,0 +1,40 @@
+// The proof that blanket clicking never beats careful looking. None of this runs in the page.
+import ./hunt { Hunt, Time }
+import ./layout { Spot, brood_size }
+
+// A bird looks for a while, and then pecks.
+pub data Move { looking: Time, point: Spot }
+
+// Two birds hunt the same larvae. The hasty one makes every move. The careful one looks for just as
+// long, but leaves out each peck with which the hasty one caught nothing.
+data Rivals { hasty: Hunt, careful: Hunt }
+
+fn Rivals.after(self, move: Move) -> Rivals {
+  var hasty = @hasty, careful = @careful
+  hasty.wait(move.looking)
+  careful.wait(move.looking)
+  if hasty.peck(move.point) is :caught(_) { _ = careful.peck(move.point) }
+  Rivals { hasty, careful }
+}
+
+// The careful bird has as much time left, and has caught each larva at least as soon.
+spec fn careful_is_ahead(rivals: Rivals) -> Bool {
+  (hasty, careful) = (rivals.hasty, rivals.careful)
+  identical(careful.layout, hasty.layout)
+    and careful.clock <= hasty.clock
+    and every larva in 0..brood_size {
+      careful.survival[larva] <= hasty.survival[larva]
+        and careful.is_hiding(larva) == hasty.is_hiding(larva)
+    }
+}
+
+spec fn raced(start: Hunt, moves: [Move]) -> Rivals {
+  last = moves.last() else return Rivals { hasty: start, careful: start }
+  raced(start, moves[..moves.size - 1]).after(last)
+}
+
+pub proof fn wrong_pecks_never_pay(start: Hunt, moves: [Move]) {
+  claim careful_is_ahead(raced(start, moves))
+
+  if moves.size > 0 { wrong_pecks_never_pay(start, moves[..moves.size - 1]) }
+}

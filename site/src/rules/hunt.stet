@@ -1,0 +1,89 @@
+// One hunt for one brood. Times are in milliseconds on the hunt's own clock.
+import ./layout { Layout, Spot, brood_size }
+
+pub const time_limit = 30_000
+pub const wrong_peck_cost = 2000
+
+// The second half of a double click lands where a larva has just been, and isn't held against you.
+const swallowing_time = 500
+
+pub type Time = Int where 0 <= it <= time_limit
+
+// How long each larva lasted. One that was never found lasted for the whole time limit.
+pub type Survival = List<Time> where it.size == brood_size
+
+pub type Outcome = caught(Int) | wrong | ignored
+
+pub type Hunt {
+  pub readonly layout: Layout,
+  pub readonly clock: Time,
+  pub readonly survival: Survival,
+  pub readonly wrong_pecks: Size,
+}
+  // However fast you peck, the clock has charged you for every wrong one, and it runs out long
+  // before you could cover the trunk.
+  claim @wrong_pecks * wrong_peck_cost <= @clock or @clock == time_limit
+  claim @wrong_pecks <= 15
+  claim every time in @survival { time <= @clock or time == time_limit }
+
+pub fn Hunt.new(take layout: Layout) -> Hunt {
+  claim result.clock == 0 and every time in result.survival { time == time_limit }
+
+  Hunt { layout, clock: 0, survival: List.filled(brood_size, time_limit), wrong_pecks: 0 }
+}
+
+pub fn Hunt.is_hiding(self, larva: Int) -> Bool {
+  require 0 <= larva < brood_size
+
+  @survival[larva] == time_limit
+}
+
+pub fn Hunt.caught_count(self) -> Size { @survival.count(time => time < time_limit) }
+
+pub fn Hunt.is_over(self) -> Bool {
+  @clock == time_limit or @survival.all(time => time < time_limit)
+}
+
+pub fn Hunt.wait(edit self, time: Time) {
+  claim identical(self, Hunt { ..old self, clock: min(old @clock + time, time_limit) })
+
+  @clock = min(@clock + time, time_limit)
+}
+
+pub fn Hunt.peck(edit self, point: Spot) -> Outcome {
+  spec before = old self
+  claim identical(@layout, before.layout)
+
+  // A peck takes the larva that's hiding under it, and no other, and records the time.
+  claim every larva, spot in @layout.spots {
+    is_taken = not before.is_over() and before.is_hiding(larva) and spot.reaches(point)
+    (result == :caught(larva)) == is_taken
+      and @survival[larva] == (if is_taken { before.clock } else { before.survival[larva] })
+  }
+
+  // A peck at no larva costs time, and no other peck does.
+  claim if not before.is_over() and not @layout.spots.any(spot => spot.reaches(point)) {
+    result == :wrong
+  }
+
+  claim if result == :wrong {
+    @clock == min(before.clock + wrong_peck_cost, time_limit)
+      and @wrong_pecks == before.wrong_pecks + 1
+  } else {
+    @clock == before.clock and @wrong_pecks == before.wrong_pecks
+  }
+
+  if @is_over() { return :ignored }
+  if @layout.larva_at(point) is some(larva) {
+    if @is_hiding(larva) {
+      @survival[larva] = @clock
+      return :caught(larva)
+    }
+
+    if @clock - @survival[larva] < swallowing_time { return :ignored }
+  }
+
+  @clock = min(@clock + wrong_peck_cost, time_limit)
+  @wrong_pecks += 1
+  :wrong
+}
