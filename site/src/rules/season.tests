@@ -1,0 +1,67 @@
+import ./hunt { Time }
+import ./layout { Spot }
+
+// Plays all the generations as a bird that needs `time_to_find` to spot each disguise.
+fn season_against(seed: u32, time_to_find: fn(Disguise) -> Int) -> Season {
+  var season = Season(Setup { wood: :oak, frame: :wide, seed })
+  for round in 0..generations {
+    survival: List<Time> =
+      season.broods[round].map(larva => time_to_find(larva.disguise).clamp(0, time_limit))
+    season.add(Record { survival, wrong_pecks: 0 })
+  }
+
+  season
+}
+
+fn last_mean(season: Season, level: fn(Disguise) -> Int) -> Int {
+  season.broods[generations - 1].sum(larva => level(larva.disguise)) / brood_size
+}
+
+test "birds with opposite blind spots breed opposite larvae from the same founders" {
+  seed = u32(each(0..20))
+  dark = season_against(seed, it => (100 - it.lightness) * 200)
+  pale = season_against(seed, it => it.lightness * 200)
+  expect dark.broods[0] == pale.broods[0]
+  expect last_mean(dark, it => it.lightness) < 25 and last_mean(pale, it => it.lightness) > 75
+}
+
+test "size and raggedness are both selected at once" {
+  season = season_against(u32(each(0..20)), it => (100 - it.size + it.raggedness) * 100)
+  expect last_mean(season, it => it.raggedness - it.size) > 25
+}
+
+test "a bird that never looks in cracks fills them with larvae" {
+  season = season_against(u32(each(0..20)), it => if it.place == :crack { time_limit } else { 900 })
+  expect season.broods[generations - 1].count(larva => larva.disguise.place == :crack) >= 8
+}
+
+test "the rematch brings back the founders on new bark, and breeds nobody" {
+  var season = season_against(3, it => it.size * 100)
+  expect season.next_round() == rematch
+  expect season.scene(rematch).brood == season.scene(0).brood
+  expect season.scene(rematch).trunk != season.scene(0).trunk
+  season.add(season.records[0])
+  expect season.next_round() is none and season.broods.size == generations
+}
+
+test "clicking at random catches under one larva a hunt, and a slow look catches seven" {
+  frame = each(Frame.wide, Frame.tall)
+  var lucky_catches = 0, rng = random.new(1)
+  for seed in 0..200 {
+    layout = Season(Setup { wood: :oak, frame, seed: u32(seed) }).scene(0).layout
+    var careful = Hunt(layout), blanket = Hunt(layout)
+    for spot in layout.spots {
+      careful.wait(4000)
+      _ = careful.peck(spot)
+    }
+
+    while not blanket.is_over() {
+      _ = blanket.peck(Spot { x: rng.below(frame.width), y: rng.below(frame.height) })
+    }
+
+    expect careful.caught_count() == 7 and blanket.caught_count() < 7
+    lucky_catches += blanket.caught_count()
+  }
+
+  expect lucky_catches < 200
+}
