@@ -7,7 +7,7 @@ import ./layout { Frame, Layout, Spot, brood_size }
 
 // Cracks divide the bark into plates of about this size.
 pub table Wood | label: Str | plate_width: F64 | plate_height: F64 | crack_width: F64 {
-  oak          | "Oak"      | 74.0             | 330.0             | 0.42
+  oak          | "Oak"      | 60.0             | 270.0             | 0.34
   pine         | "Pine"     | 112.0            | 190.0             | 0.3
   birch        | "Birch"    | 190.0            | 62.0              | 0.3
 }
