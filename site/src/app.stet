@@ -1,12 +1,11 @@
-import browser
-import ./paint/backdrop
-import ./rules/trunk { Trunk }
-
-fn show(canvas: HTMLCanvasElement) {
-  pen = canvas.get_context("2d") else return
-  pen.draw_image(backdrop.paint(Trunk(:oak, :wide, 1)), 0, 0, 880, 780)
-}
+import ./views/stage { Stage }
+import ./views/title { Title }
 
 view Page() {
-  <main><canvas width="880" height="780" on.mount={show(element)}></canvas></main>
+  <main class="dark">
+    <div class="field">
+      <section class="panel"><Title/></section>
+      <Stage/>
+    </div>
+  </main>
 }

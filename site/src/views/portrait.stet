@@ -1,0 +1,24 @@
+// One larva by itself, as wide as the element that it's in.
+import browser
+import ../paint/insect
+import ../rules/layout { reach }
+import ../rules/season { Larva }
+
+pub view Portrait(larva: Larva, pixels: Int = 144) {
+  <canvas
+    class="portrait"
+    key={larva}
+    width={pixels}
+    height={pixels}
+    aria-hidden="true"
+    on.mount={paint(element, larva)}
+  ></canvas>
+}
+
+fn paint(canvas: HTMLCanvasElement, larva: Larva) {
+  pen = canvas.get_context("2d") else return
+  scale = F64(canvas.width) / F64(2 * reach)
+  pen.scale(scale, scale)
+  pen.translate(reach, reach)
+  insect.draw(pen, larva)
+}

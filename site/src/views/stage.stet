@@ -1,0 +1,47 @@
+// The trunk, on its canvas, and what's laid over it.
+import browser
+import ../game
+import ../paint/backdrop { sharpness }
+import ../paint/picture
+import ../rules/layout { Spot }
+import ./marks { Marks }
+
+pub view Stage() {
+  live frame = game.scene.trunk.frame
+
+  <div class="stage">
+    <div class="trunk" style.--ratio={F64(@frame.width) / F64(@frame.height)}>
+      <canvas
+        id="trunk"
+        key="{game.scene.trunk.seed} {game.scene.trunk.wood.name} {@frame.name}"
+        width={@frame.width * sharpness}
+        height={@frame.height * sharpness}
+        role="img"
+        aria-label="The trunk"
+        on.pointerdown={peck_at(event)}
+        on.mount={await keep_painted(element)}
+      ></canvas>
+      <Marks/>
+    </div>
+  </div>
+}
+
+fn keep_painted(canvas: HTMLCanvasElement) {
+  pen = canvas.get_context("2d") else return
+  bare_trunk = backdrop.paint(game.scene.trunk)
+  loop {
+    painted = game.hunt.survival
+    picture.draw(pen, game.scene, bare_trunk, painted)
+    await until game.hunt.survival != painted
+  }
+}
+
+fn peck_at(event: PointerEvent) {
+  if event.button != 0 { return }
+  frame = game.scene.trunk.frame
+  scale = F64(frame.width) / event.width
+  game.peck(Spot {
+    x: (event.x * scale).round().to_int_clamped(0, frame.width),
+    y: (event.y * scale).round().to_int_clamped(0, frame.height),
+  })
+}

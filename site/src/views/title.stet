@@ -1,0 +1,42 @@
+// The panel of the first screen, beside a trunk to practice on.
+import ../game
+import ../rules/disguise { Disguise }
+import ../rules/season { Larva }
+import ../rules/trunk { Wood }
+import ./portrait { Portrait }
+
+const specimen = Larva {
+  disguise: Disguise {
+    size: 60,
+    raggedness: 75,
+    hue: 44,
+    vividness: 26,
+    lightness: 62,
+    place: :lichen,
+  },
+  parent: none,
+  quirk: 5,
+}
+
+pub view Title() {
+  <h1>"The Larvae " <em>"You Missed"</em></h1>
+  <p class="lead">
+    "You’re a hungry bird. Peck every larva that you can find. "
+    "The ones you overlook will breed, until their disguises fit your own blind spots."
+  </p>
+  <figure class="specimen">
+    <div><Portrait larva={specimen} pixels={320}/></div>
+    <figcaption>
+      "A lacewing larva hides under a scrap of lichen. Look for "
+      <strong>"two curved jaws and six legs."</strong>
+      " Try a few practice pecks on this trunk."
+    </figcaption>
+  </figure>
+  <div class="segmented" role="group" aria-label="Tree">
+    for wood in Wood.all {
+      <button aria-pressed={game.season.setup.wood == wood} on.click={game.choose_wood(wood)}>
+        {wood.label}
+      </button>
+    }
+  </div>
+}
