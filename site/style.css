@@ -32,6 +32,13 @@ h1, h2, h3 {
   font-size: 1.05rem;
 }
 
+button.large {
+  min-height: 3rem;
+  padding-inline: 1.5rem;
+  font-size: 1.05rem;
+  font-weight: 600;
+}
+
 .portrait {
   display: block;
   width: 100%;
@@ -59,14 +66,25 @@ h1, h2, h3 {
   flex: none;
 }
 
+/* Upright, the panel goes above the trunk. During a hunt the two still fit the window. */
 @media (orientation: portrait) {
   .field {
     grid-template-columns: minmax(0, 1fr);
-    grid-template-rows: auto 80dvh;
-    height: auto;
+    grid-template-rows: auto minmax(0, 1fr);
   }
 
   .panel {
+    gap: 1rem;
+    padding: 0.6rem 1rem 0.3rem;
     overflow: visible;
+  }
+
+  .phase-title {
+    grid-template-rows: auto min(90dvh, 154vw);
+    height: auto;
+  }
+
+  .phase-title .panel {
+    padding-block: 1.5rem 1rem;
   }
 }

@@ -1,10 +1,18 @@
+import ./game
+import ./views/hud { Hud }
 import ./views/stage { Stage }
 import ./views/title { Title }
 
 view Page() {
   <main class="dark">
-    <div class="field">
-      <section class="panel"><Title/></section>
+    <div class="field phase-{game.phase.name}">
+      <section class="panel">
+        match game.phase {
+          :title => <Title/>
+          :review => <button class="primary large" on.click={game.go_on()}>"Go on"</button>
+          else => <Hud/>
+        }
+      </section>
       <Stage/>
     </div>
   </main>

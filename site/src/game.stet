@@ -1,12 +1,17 @@
 // The state of the game, and all that can change it.
 import router
-import ./rules/hunt { Hunt, Outcome }
+import ./rules/hunt { Hunt, Outcome, time_limit }
 import ./rules/layout { Frame, Spot }
-import ./rules/season { Scene, Season, Setup }
+import ./rules/season { Record, Round, Scene, Season, Setup }
 import ./rules/trunk { Wood }
 
 pub data Peck { key number: Int, point: Spot, outcome: Outcome }
 
+// A round goes from flying to hunting, which can be paused, and then to over and to review.
+pub type Phase = title | flying | hunting | paused | over | review
+
+pub var phase = Phase.title
+pub var round: Round = 0
 pub var season = Season(first_setup())
 pub var scene = practice_scene(@season.setup)
 pub var hunt = Hunt(@scene.layout)
@@ -44,10 +49,88 @@ fn show(take next: Scene) {
   @pecks = []
 }
 
+// The window may have been turned since the page opened, so the frame is chosen again.
+pub fn begin() {
+  @season = Season(Setup { ..@season.setup, frame: frame_for_window() })
+  go_on()
+}
+
+pub fn go_on() {
+  if @phase is not (:title | :review) { return }
+  @round = @season.next_round() else return
+  @phase = :flying
+}
+
+// The trunk is covered while it's painted, so that painting takes none of the hunt's time.
+task fly {
+  run while @phase == :flying
+
+  await sleep(250ms)
+  show(@season.scene(@round))
+  _ = await Window.next_frame()
+  await sleep(750ms)
+  @phase = if Window.is_visible() { :hunting } else { :paused }
+}
+
+// If the device stalls, no more than this is charged for it.
+const longest_frame = 250
+
+task keep_time {
+  run while @phase == :hunting
+
+  var last_frame = (await Window.next_frame()).round()
+  loop {
+    now = (await Window.next_frame()).round()
+    @hunt.wait((now - last_frame).to_int_clamped(0, longest_frame))
+    last_frame = now
+    finish_if_over()
+  }
+}
+
 pub fn peck(point: Spot) {
+  if @phase is not (:title | :hunting) { return }
   outcome = @hunt.peck(point)
   if outcome == :ignored { return }
   @pecks.push(Peck { number: (@pecks.last()?.number else 0) + 1, point, outcome })
   if @pecks.size > most_pecks_shown { _ = @pecks.remove(0) }
-  if @hunt.is_over() { @hunt = Hunt(@scene.layout) }
+
+  // Practice has no end, so the larvae just come back.
+  if @phase == :title and @hunt.is_over() { @hunt = Hunt(@scene.layout) }
+  finish_if_over()
+}
+
+// The larvae that are left count as missed.
+pub fn give_up() {
+  if @phase != :hunting { return }
+  @hunt.wait(time_limit)
+  finish_if_over()
+}
+
+fn finish_if_over() {
+  if @phase != :hunting or not @hunt.is_over() { return }
+  @season.add(Record.of(@hunt))
+  @phase = :over
+}
+
+// No buttons appear for a moment, so that a late peck can't press one.
+task catch_breath {
+  run while @phase == :over
+
+  await sleep(1s)
+  @phase = :review
+}
+
+pub fn pause() {
+  if @phase == :hunting { @phase = :paused }
+}
+
+pub fn resume() {
+  if @phase == :paused { @phase = :hunting }
+}
+
+task pause_when_hidden {
+  loop {
+    await Window.wait_for(["visibilitychange"])
+    if not Window.is_visible() { pause() }
+  }
 }

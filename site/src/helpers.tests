@@ -1,11 +1,26 @@
 // Steps that the page's tests share. They all play tree number 7.
-import test_tabs { BrowserTab, TestColor, css, open_tab }
+import test_tabs { BrowserTab, TestColor, becomes_true, css, open_tab }
 import ./rules/layout { Frame, Spot }
 import ./rules/season { Season, Setup }
 
 pub const setup = Setup { wood: :oak, frame: :wide, seed: 7 }
 
-pub fn open_game() -> BrowserTab { open_tab("/?tree=7") }
+pub fn open_game() -> BrowserTab {
+  tab = open_tab("/?tree=7")
+  tab.set_frame_rate(10)
+  tab
+}
+
+// Presses the button that leads to a hunt, and waits for its clock to start.
+pub fn start_hunt(tab: BrowserTab, button: Str = "Start hunting") {
+  tab.click(button)
+  expect becomes_true(3s, () => tab.is_enabled("Pause"))
+  expect becomes_true(1s, () => time_left(tab) != "30.0 s")
+}
+
+pub fn time_left(tab: BrowserTab) -> Text { tab.texts(css("[role=timer]"))[0] }
+
+pub const first_spots: List<Spot> = Season(setup).scene(0).layout.spots
 
 fn on_screen(tab: BrowserTab, spot: Spot, frame: Frame) -> (F64, F64) {
   scale = tab.bounding_box(css("#trunk")).width / F64(frame.width)

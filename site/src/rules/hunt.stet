@@ -40,6 +40,14 @@ pub fn Hunt.is_hiding(self, larva: Int) -> Bool {
 
 pub fn Hunt.caught_count(self) -> Size { @survival.count(time => time < time_limit) }
 
+// The larvae that have been caught, from the first to the latest.
+pub fn Hunt.catch_order(self) -> List<Int> {
+  List
+    .filled_by(brood_size, larva => larva)
+    .filter(larva => not @is_hiding(larva))
+    .sorted_by(larva => @survival[larva])
+}
+
 pub fn Hunt.is_over(self) -> Bool {
   @clock == time_limit or @survival.all(time => time < time_limit)
 }

@@ -11,6 +11,7 @@ test "a larva's survival time includes the cost of the wrong pecks before it" {
   hunt.wait(300)
   expect hunt.peck(larva(0)) == :caught(0)
   expect hunt.survival[..5] == [3500, 30_000, 30_000, 1200, 30_000]
+  expect hunt.catch_order() == [3, 0]
   expect hunt.caught_count() == 2 and hunt.wrong_pecks == 1 and not hunt.is_over()
 }
 

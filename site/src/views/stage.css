@@ -1,4 +1,5 @@
 .stage {
+  position: relative;
   container-type: size;
   display: grid;
   place-items: center;
@@ -12,6 +13,10 @@
   aspect-ratio: var(--ratio);
   user-select: none;
   -webkit-user-select: none;
+}
+
+.trunk.hidden {
+  visibility: hidden;
 }
 
 canvas {

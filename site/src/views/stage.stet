@@ -1,16 +1,21 @@
-// The trunk, on its canvas, and what's laid over it.
+// The trunk, on its canvas, and what's laid over it. It's hidden while a hunt's clock is stopped.
 import browser
 import ../game
 import ../paint/backdrop { sharpness }
 import ../paint/picture
 import ../rules/layout { Spot }
+import ./cover { Cover }
 import ./marks { Marks }
 
 pub view Stage() {
   live frame = game.scene.trunk.frame
 
   <div class="stage">
-    <div class="trunk" style.--ratio={F64(@frame.width) / F64(@frame.height)}>
+    <div
+      class="trunk"
+      class.hidden={game.phase is :flying | :paused}
+      style.--ratio={F64(@frame.width) / F64(@frame.height)}
+    >
       <canvas
         id="trunk"
         key="{game.scene.trunk.seed} {game.scene.trunk.wood.name} {@frame.name}"
@@ -23,6 +28,7 @@ pub view Stage() {
       ></canvas>
       <Marks/>
     </div>
+    <Cover/>
   </div>
 }
 

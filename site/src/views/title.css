@@ -40,3 +40,8 @@ h1 em {
 .segmented button {
   flex: 1;
 }
+
+.rules {
+  font-size: 0.85rem;
+  text-align: center;
+}

@@ -1,7 +1,9 @@
 // The panel of the first screen, beside a trunk to practice on.
 import ../game
 import ../rules/disguise { Disguise }
-import ../rules/season { Larva }
+import ../rules/hunt { time_limit, wrong_peck_cost }
+import ../rules/layout { brood_size }
+import ../rules/season { Larva, generations }
 import ../rules/trunk { Wood }
 import ./portrait { Portrait }
 
@@ -39,4 +41,9 @@ pub view Title() {
       </button>
     }
   </div>
+  <button class="primary large" on.click={game.begin()}>"Start hunting"</button>
+  <p class="muted rules">
+    "{generations} generations of {brood_size} larvae, with {time_limit / 1000} seconds for each. "
+    "A wrong peck costs {wrong_peck_cost / 1000} seconds."
+  </p>
 }

@@ -1,0 +1,92 @@
+import test_tabs { css, wait }
+import ./helpers { bare_bark, color_at, first_spots, open_game, start_hunt, time_left }
+
+with test_tabs
+
+test "the clock counts down, a catch is free, and a wrong peck costs two seconds" {
+  tab = open_game()
+  start_hunt(tab)
+  expect time_left(tab) == "29.9 s"
+  wait(3s)
+  helpers.peck(tab, first_spots[5])
+  expect time_left(tab) == "26.9 s" and tab.texts(css(".tally")) == ["1 of 12 caught"]
+  helpers.peck(tab, bare_bark)
+  helpers.peck(tab, bare_bark)
+  expect time_left(tab) == "22.9 s" and tab.is_visible("2 wrong, −4 s")
+  expect tab.count(css(".crop canvas")) == 1
+}
+
+test "practice pecks don't count in the first hunt" {
+  tab = open_game()
+  helpers.peck(tab, bare_bark)
+  start_hunt(tab)
+  expect time_left(tab) == "29.9 s" and tab.texts(css(".tally")) == ["0 of 12 caught"]
+}
+
+test "every larva is drawn where a peck takes it, and the last one ends the hunt" {
+  tab = open_game()
+  start_hunt(tab)
+  for spot in first_spots {
+    before = color_at(tab, spot)
+    helpers.peck(tab, spot)
+    expect color_at(tab, spot) != before
+  }
+
+  expect tab.is_visible("Picked clean!") and tab.is_visible("12 of 12 caught")
+}
+
+test "a double click on a larva and a right click on bark cost nothing" {
+  tab = open_game()
+  start_hunt(tab)
+  helpers.peck(tab, first_spots[0])
+  helpers.peck(tab, first_spots[0])
+  tab.point_at(css("#trunk"), 20.0, 20.0)
+  tab.right_click(css("#trunk"))
+  expect time_left(tab) == "29.9 s" and tab.texts(css(".tally")) == ["1 of 12 caught"]
+}
+
+test "once time is up, a peck takes nothing" {
+  tab = open_game()
+  start_hunt(tab)
+  wait(29800ms)
+  expect not tab.is_visible("The hunt is over")
+  wait(200ms)
+  helpers.peck(tab, first_spots[0])
+  expect tab.is_visible("The hunt is over") and tab.is_visible("0 of 12 caught")
+}
+
+test "a pause stops the clock, and hides the trunk so that it can't be studied" {
+  tab = open_game()
+  start_hunt(tab)
+  expect tab.is_visible(css("#trunk"))
+  tab.click("Pause")
+  wait(1m)
+  expect time_left(tab) == "29.9 s" and not tab.is_visible(css("#trunk"))
+  tab.click("Keep hunting")
+  wait(1s)
+  expect time_left(tab) == "28.9 s" and tab.is_visible(css("#trunk"))
+}
+
+test "going to another tab pauses the hunt" {
+  tab = open_game()
+  start_hunt(tab)
+  tab.hide()
+  wait(1m)
+  tab.show()
+  expect tab.is_visible("Paused") and time_left(tab) == "29.9 s"
+}
+
+test "the whole trunk is in the window during a hunt, however the window changes" {
+  tab = open_game()
+  start_hunt(tab)
+  for (width, height) in [
+    (1280, 800), (1920, 700), (390, 700), (844, 390), (320, 480), (700, 700),
+  ] {
+    tab.resize(width, height)
+    box = tab.bounding_box(css("#trunk"))
+    expect box.x >= 0.0 and box.x + box.width <= F64(width) + 0.5
+    expect box.y >= 0.0 and box.y + box.height <= F64(height) + 0.5
+    expect (box.width / box.height).is_near(880.0 / 780.0, 0.01) and box.width > 300.0
+    expect not box.overlaps(tab.bounding_box(css(".hud")))
+  }
+}

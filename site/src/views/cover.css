@@ -1,0 +1,43 @@
+.cover {
+  position: absolute;
+  inset: 0;
+  display: grid;
+  place-content: center;
+  justify-items: center;
+  gap: 1rem;
+  padding: 1rem;
+  text-align: center;
+  pointer-events: none;
+}
+
+button {
+  pointer-events: auto;
+}
+
+h2 {
+  font-size: clamp(1.8rem, 7cqw, 3.2rem);
+}
+
+.banner {
+  padding: 0.3em 0.9em;
+  border-radius: 2em;
+  background: rgb(12 18 11 / 0.88);
+}
+
+.bird {
+  color: var(--leaf);
+  animation: bob 0.5s ease-in-out infinite alternate;
+}
+
+.bird :global(svg) {
+  width: 4rem;
+  height: 4rem;
+}
+
+@keyframes bob {
+  to { transform: translateY(-0.8rem) rotate(-6deg); }
+}
+
+@media (prefers-reduced-motion: reduce) {
+  .bird { animation: none; }
+}

@@ -1,0 +1,33 @@
+.progress {
+  display: grid;
+  gap: 0.5rem;
+}
+
+h1 {
+  font-size: clamp(1.2rem, 4.4vh, 2.1rem);
+  white-space: nowrap;
+}
+
+.steps {
+  display: flex;
+  gap: 4px;
+}
+
+span {
+  flex: 1;
+  height: 5px;
+  border-radius: 3px;
+  background: var(--line);
+}
+
+.reached {
+  background: var(--leaf);
+}
+
+.rematch {
+  margin-left: 8px;
+}
+
+.rematch.reached {
+  background: var(--missed);
+}

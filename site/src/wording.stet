@@ -1,0 +1,14 @@
+// How numbers and rounds are put into words.
+import ./rules/season { Round, rematch }
+
+pub fn seconds(milliseconds: Int) -> Text {
+  tenths = (milliseconds + 50) / 100
+  "{tenths / 10}.{tenths % 10} s"
+}
+
+pub fn round_name(round: Round) -> Text {
+  if round == rematch { "Rematch" } else { "Generation {round + 1}" }
+}
+
+expect seconds(0) == "0.0 s" and seconds(1249) == "1.2 s" and seconds(9950) == "10.0 s"
+expect round_name(0) == "Generation 1" and round_name(6) == "Rematch"
