@@ -4,6 +4,7 @@
 
 :root {
   --font-heading: "Iowan Old Style", "Palatino Linotype", Palatino, Georgia, "Liberation Serif", serif;
+  --font-size: 15px;
   --radius: 10px;
   --missed: #f4c95d;
   --wrong: #ff8f73;
@@ -23,7 +24,12 @@ main {
   min-height: 100dvh;
 }
 
+h1, h2, h3, p {
+  margin: 0;
+}
+
 h1, h2, h3 {
+  font-family: var(--font-heading);
   font-weight: 600;
   letter-spacing: -0.01em;
 }
@@ -43,6 +49,12 @@ button.large {
   display: block;
   width: 100%;
   height: auto;
+}
+
+.cameo {
+  display: block;
+  border-radius: 50%;
+  box-shadow: inset 0 0 0 1px var(--line);
 }
 
 /* The field is a panel and the trunk, which together fill the window. */
@@ -84,7 +96,16 @@ button.large {
     height: auto;
   }
 
-  .phase-title .panel {
-    padding-block: 1.5rem 1rem;
+  .phase-review {
+    grid-template-rows: min(68dvh, 154vw) auto;
+    height: auto;
+  }
+
+  .phase-review .panel {
+    order: 1;
+  }
+
+  :is(.phase-title, .phase-review) .panel {
+    padding-block: 1.25rem;
   }
 }

@@ -1,5 +1,6 @@
 import ./game
 import ./views/hud { Hud }
+import ./views/review { Review }
 import ./views/stage { Stage }
 import ./views/title { Title }
 
@@ -9,7 +10,7 @@ view Page() {
       <section class="panel">
         match game.phase {
           :title => <Title/>
-          :review => <button class="primary large" on.click={game.go_on()}>"Go on"</button>
+          :review => <Review/>
           else => <Hud/>
         }
       </section>

@@ -1,5 +1,5 @@
 // Steps that the page's tests share. They all play tree number 7.
-import test_tabs { BrowserTab, TestColor, becomes_true, css, open_tab }
+import test_tabs { BrowserTab, TestColor, becomes_true, css, open_tab, wait }
 import ./rules/layout { Frame, Spot }
 import ./rules/season { Season, Setup }
 
@@ -41,3 +41,15 @@ pub fn color_at(tab: BrowserTab, spot: Spot) -> TestColor {
 
 // No larva can reach this far into the margin.
 pub const bare_bark = Spot { x: 20, y: 20 }
+
+// Pecks these larvae, one each `pace`, gives up on any others, and waits for the review. The clock
+// has run for a tenth of a second already.
+pub fn hunt(tab: BrowserTab, spots: [Spot], larvae: [Int], pace: Duration) {
+  for turn, larva in larvae {
+    wait(if turn == 0 { pace - 100ms } else { pace })
+    peck(tab, spots[larva])
+  }
+
+  if larvae.size < spots.size { tab.click("Give up") }
+  wait(1s)
+}

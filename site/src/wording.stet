@@ -1,9 +1,14 @@
 // How numbers and rounds are put into words.
+import ./rules/hunt { Time, time_limit }
 import ./rules/season { Round, rematch }
 
 pub fn seconds(milliseconds: Int) -> Text {
   tenths = (milliseconds + 50) / 100
   "{tenths / 10}.{tenths % 10} s"
+}
+
+pub fn fate(time: Time) -> Text {
+  if time == time_limit { "Missed" } else { seconds(time) }
 }
 
 pub fn round_name(round: Round) -> Text {
@@ -12,3 +17,4 @@ pub fn round_name(round: Round) -> Text {
 
 expect seconds(0) == "0.0 s" and seconds(1249) == "1.2 s" and seconds(9950) == "10.0 s"
 expect round_name(0) == "Generation 1" and round_name(6) == "Rematch"
+expect fate(29_999) == "30.0 s" and fate(30_000) == "Missed"

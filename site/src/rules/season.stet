@@ -28,6 +28,8 @@ pub fn Record.is_missed(self, larva: Int) -> Bool { @survival[larva] == time_lim
 
 pub fn Record.missed_count(self) -> Size { @survival.count(time => time == time_limit) }
 
+pub fn Record.mean_survival(self) -> Int { @survival.sum(time => Int(time)) / brood_size }
+
 spec fn descends(young: Brood, elders: Brood, survival: Survival) -> Bool {
   every egg, parent in selection.deal_eggs(survival) {
     young[egg].parent == parent and young[egg].disguise.resembles(elders[parent].disguise)

@@ -4,6 +4,8 @@
 }
 
 .clock {
+  display: grid;
+  gap: 0.3rem;
   --color: var(--leaf);
 }
 

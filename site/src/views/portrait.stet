@@ -1,8 +1,10 @@
 // One larva by itself, as wide as the element that it's in.
 import browser
+import ../paint/colors
 import ../paint/insect
 import ../rules/layout { reach }
 import ../rules/season { Larva }
+import ../rules/trunk { Wood }
 
 pub view Portrait(larva: Larva, pixels: Int = 144) {
   <canvas
@@ -21,4 +23,16 @@ fn paint(canvas: HTMLCanvasElement, larva: Larva) {
   pen.scale(scale, scale)
   pen.translate(reach, reach)
   insect.draw(pen, larva)
+}
+
+// A larva on the color of the ground that it rests on.
+pub view Cameo(larva: Larva, wood: Wood, pixels: Int = 144) {
+  live ground = colors.of_ground(wood, larva.disguise.place)
+
+  <span
+    class="cameo"
+    style.background-color="hsl({@ground.hue} {@ground.saturation}% {@ground.lightness}%)"
+  >
+    <Portrait larva={larva} pixels={pixels}/>
+  </span>
 }

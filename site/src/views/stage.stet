@@ -6,6 +6,7 @@ import ../paint/picture
 import ../rules/layout { Spot }
 import ./cover { Cover }
 import ./marks { Marks }
+import ./spotlights { Spotlights }
 
 pub view Stage() {
   live frame = game.scene.trunk.frame
@@ -26,6 +27,7 @@ pub view Stage() {
         on.pointerdown={peck_at(event)}
         on.mount={await keep_painted(element)}
       ></canvas>
+      if game.phase is :over | :review { <Spotlights/> }
       <Marks/>
     </div>
     <Cover/>

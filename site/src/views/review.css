@@ -1,0 +1,45 @@
+h2 {
+  color: var(--missed);
+  font-size: clamp(1.4rem, 4.6vh, 2.2rem);
+  font-style: italic;
+  outline: none;
+}
+
+.summary {
+  margin-top: -0.6rem;
+}
+
+.parents {
+  display: grid;
+  grid-template-columns: repeat(3, minmax(0, 6.5rem));
+  gap: 0.6rem 0.9rem;
+  margin: 0;
+  padding: 0;
+  list-style: none;
+}
+
+.parents.many {
+  grid-template-columns: repeat(4, minmax(0, 4.2rem));
+  font-size: 0.85rem;
+}
+
+li {
+  display: grid;
+  margin: 0;
+  line-height: 1.2;
+  text-align: center;
+}
+
+li strong {
+  margin-top: 0.3rem;
+}
+
+.missed strong {
+  color: var(--missed);
+}
+
+/* The way on stays in sight, however many parents there are. */
+button {
+  position: sticky;
+  bottom: 0.5rem;
+}

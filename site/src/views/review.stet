@@ -1,0 +1,62 @@
+// The panel after a hunt: how it went, and who gets to breed.
+import ../game
+import ../rules/season { Record, generations, rematch }
+import ../rules/selection { fewest_parents }
+import ../wording
+import ./portrait { Cameo }
+import ./progress { Progress }
+
+pub view Review() {
+  live record = Record.of(game.hunt)
+  live missed = @record.missed_count()
+
+  <Progress/>
+
+  // The focus comes here and not to the button, which a late press of Space would set off.
+  <h2 tabindex="-1" autofocus>
+    if @missed == 0 { "You found them all." } else { "You missed {@missed}." }
+  </h2>
+  <p class="muted summary">
+    "The brood lasted {wording.seconds(@record.mean_survival())} on average, and you made "
+    "{@record.wrong_pecks.with_noun("wrong peck", "wrong pecks")}."
+  </p>
+  if game.round + 1 < generations {
+    <Parents record={@record}/>
+  } else if game.round < rematch {
+    <p>
+      "That was the last generation. Did they get harder, or did your eyes just tire? "
+      "Hunt the first generation again, and find out."
+    </p>
+  }
+  <button class="primary large" on.click={game.go_on()}>
+    if game.round == rematch {
+      "See the family tree"
+    } else if game.round + 1 == rematch {
+      "Start the rematch"
+    } else {
+      "Hunt their young"
+    }
+  </button>
+}
+
+view Parents(record: Record) {
+  live parents = selection.parents(record.survival)
+  live eggs = selection.deal_eggs(record.survival)
+
+  <p>
+    if record.missed_count() >= fewest_parents {
+      "Every one that you missed becomes a parent."
+    } else {
+      "The {@parents.size} that lasted longest become parents."
+    }
+  </p>
+  <ul class="parents" class.many={@parents.size > 6} aria-label="Parents">
+    for parent in @parents {
+      <li class.missed={record.is_missed(parent)}>
+        <Cameo larva={game.scene.brood[parent]} wood={game.scene.trunk.wood} pixels={200}/>
+        <strong>{wording.fate(record.survival[parent])}</strong>
+        <small>"{@eggs.count(egg => egg == parent)} young"</small>
+      </li>
+    }
+  </ul>
+}

@@ -1,0 +1,42 @@
+import test_tabs { css, wait }
+import ../helpers { first_spots, hunt, open_game, start_hunt }
+
+with test_tabs
+
+test "the larvae that were missed are ringed where they lie, and they all breed" {
+  tab = open_game()
+  start_hunt(tab)
+  hunt(tab, first_spots, [0, 1, 3, 4, 6, 9, 10], 1s)
+  expect tab.is_visible("You missed 5.")
+
+  // The times are 1 to 7 seconds and five of 30, which come to 178.
+  expect tab.is_visible("The brood lasted 14.8 s on average, and you made 0 wrong pecks.")
+  expect tab.is_visible("Every one that you missed becomes a parent.")
+  expect tab.texts(css(".parents small")) == ["3 young", "3 young", "2 young", "2 young", "2 young"]
+  expect tab.texts(css(".trunk text")) == List.filled_by(7, i => "{i + 1}.0 s")
+  expect tab.count(css("circle.missed")) == 5
+  for larva in [2, 5, 7, 8, 11] {
+    spot = first_spots[larva]
+    expect tab.count(css("circle.missed[cx='{spot.x}'][cy='{spot.y}']")) == 1
+  }
+}
+
+test "when only one is missed, the last two to be caught breed with it" {
+  tab = open_game()
+  start_hunt(tab)
+  hunt(tab, first_spots, [11, 10, 9, 8, 7, 6, 5, 4, 2, 1, 0], 500ms)
+  expect tab.is_visible("The 3 that lasted longest become parents.")
+  expect tab.texts(css(".parents li")) == ["Missed 4 young", "5.5 s 4 young", "5.0 s 4 young"]
+}
+
+test "a late Space doesn't skip the review, and a double click skips no generation" {
+  tab = open_game()
+  start_hunt(tab)
+  hunt(tab, first_spots, [], 1s)
+  tab.press("space")
+  expect tab.is_visible("You missed 12.")
+  tab.double_click("Hunt their young")
+  wait(2s)
+  expect tab.texts(css("h1")) == ["Generation 2"] and tab.is_visible("0 of 12 caught")
+  expect tab.is_enabled("Pause")
+}
