@@ -60,6 +60,8 @@ pub fn Season.new(setup: Setup) -> Season {
     })
   }
 
+  // Spare eggs go to the earlier of two larvae that tie, so the order mustn't follow any trait.
+  rng.shuffle(edit founders)
   Season { setup, broods: [founders], records: [] }
 }
 

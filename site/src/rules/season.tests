@@ -35,6 +35,14 @@ test "a bird that never looks in cracks fills them with larvae" {
   expect season.broods[generations - 1].count(larva => larva.disguise.place == :crack) >= 8
 }
 
+test "a founder's place in the brood says nothing about its hue" {
+  firsts = List.filled_by(
+    200,
+    seed => Season(Setup { wood: :oak, frame: :wide, seed: u32(seed) }).broods[0][0],
+  )
+  expect 80 < firsts.count(larva => larva.disguise.hue < 50) < 120
+}
+
 test "the rematch brings back the founders on new bark, and breeds nobody" {
   var season = season_against(3, it => it.size * 100)
   expect season.next_round() == rematch
