@@ -57,6 +57,12 @@ button.large {
   box-shadow: inset 0 0 0 1px var(--line);
 }
 
+/* A larva that was missed has a gold ring wherever it's shown. */
+.ringed .cameo {
+  outline: 2px solid var(--missed);
+  outline-offset: -1px;
+}
+
 /* The field is a panel and the trunk, which together fill the window. */
 .field {
   display: grid;

@@ -8,7 +8,7 @@ import ./rules/trunk { Wood }
 pub data Peck { key number: Int, point: Spot, outcome: Outcome }
 
 // A round goes from flying to hunting, which can be paused, and then to over and to review.
-pub type Phase = title | flying | hunting | paused | over | review
+pub type Phase = title | flying | hunting | paused | over | review | report
 
 pub var phase = Phase.title
 pub var round: Round = 0
@@ -57,8 +57,18 @@ pub fn begin() {
 
 pub fn go_on() {
   if @phase is not (:title | :review) { return }
-  @round = @season.next_round() else return
-  @phase = :flying
+  if @season.next_round() is some(next) {
+    @round = next
+    @phase = :flying
+  } else {
+    @phase = :report
+  }
+}
+
+pub fn start_over() {
+  @season = Season(Setup { ..@season.setup, frame: frame_for_window(), seed: fresh_seed() })
+  show(practice_scene(@season.setup))
+  @phase = :title
 }
 
 // The trunk is covered while it's painted, so that painting takes none of the hunt's time.

@@ -2,10 +2,9 @@
 import ./rules/hunt { Time, time_limit }
 import ./rules/season { Round, rematch }
 
-pub fn seconds(milliseconds: Int) -> Text {
-  tenths = (milliseconds + 50) / 100
-  "{tenths / 10}.{tenths % 10} s"
-}
+pub fn tenths(count: Int) -> Text { "{count / 10}.{count % 10}" }
+
+pub fn seconds(milliseconds: Int) -> Text { "{tenths((milliseconds + 50) / 100)} s" }
 
 pub fn fate(time: Time) -> Text {
   if time == time_limit { "Missed" } else { seconds(time) }

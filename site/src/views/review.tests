@@ -1,12 +1,12 @@
 import test_tabs { css, wait }
-import ../helpers { first_spots, hunt, open_game, start_hunt }
+import ../helpers { catch_only, first_spots, open_game, start_hunt }
 
 with test_tabs
 
 test "the larvae that were missed are ringed where they lie, and they all breed" {
   tab = open_game()
   start_hunt(tab)
-  hunt(tab, first_spots, [0, 1, 3, 4, 6, 9, 10], 1s)
+  catch_only(tab, first_spots, [0, 1, 3, 4, 6, 9, 10], 1s)
   expect tab.is_visible("You missed 5.")
 
   // The times are 1 to 7 seconds and five of 30, which come to 178.
@@ -24,7 +24,7 @@ test "the larvae that were missed are ringed where they lie, and they all breed"
 test "when only one is missed, the last two to be caught breed with it" {
   tab = open_game()
   start_hunt(tab)
-  hunt(tab, first_spots, [11, 10, 9, 8, 7, 6, 5, 4, 2, 1, 0], 500ms)
+  catch_only(tab, first_spots, [11, 10, 9, 8, 7, 6, 5, 4, 2, 1, 0], 500ms)
   expect tab.is_visible("The 3 that lasted longest become parents.")
   expect tab.texts(css(".parents li")) == ["Missed 4 young", "5.5 s 4 young", "5.0 s 4 young"]
 }
@@ -32,7 +32,7 @@ test "when only one is missed, the last two to be caught breed with it" {
 test "a late Space doesn't skip the review, and a double click skips no generation" {
   tab = open_game()
   start_hunt(tab)
-  hunt(tab, first_spots, [], 1s)
+  catch_only(tab, first_spots, [], 1s)
   tab.press("space")
   expect tab.is_visible("You missed 12.")
   tab.double_click("Hunt their young")

@@ -1,0 +1,23 @@
+// What the rematch shows. The last generation is compared with the first as you hunt it now, and
+// not as you first did, so that your own practice doesn't hide their progress.
+import ./season { Record }
+
+// A difference of less than a tenth is called even. The others hold how many times as long the last
+// generation lasted, in tenths.
+pub type Verdict = harder(Int) | even | easier(Int)
+
+pub fn judge(last_generation: Record, rematch: Record) -> Verdict {
+  spec is_longer = last_generation.mean_survival() > rematch.mean_survival()
+  claim if result is :harder(tenths) { is_longer and tenths >= 11 }
+  claim if result is :easier(tenths) { not is_longer and tenths <= 9 }
+
+  (evolved, founders) = (max(last_generation.mean_survival(), 1), max(rematch.mean_survival(), 1))
+  tenths = (evolved * 10 + founders / 2) / founders
+  if evolved * 10 >= founders * 11 {
+    :harder(tenths)
+  } else if evolved * 10 <= founders * 9 {
+    :easier(tenths)
+  } else {
+    :even
+  }
+}
