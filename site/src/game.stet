@@ -4,6 +4,7 @@ import ./rules/hunt { Hunt, Outcome, time_limit }
 import ./rules/layout { Frame, Spot }
 import ./rules/season { Record, Round, Scene, Season, Setup }
 import ./rules/trunk { Wood }
+import ./saved
 
 pub data Peck { key number: Int, point: Spot, outcome: Outcome }
 
@@ -52,6 +53,11 @@ fn show(take next: Scene) {
 // The window may have been turned since the page opened, so the frame is chosen again.
 pub fn begin() {
   @season = Season(Setup { ..@season.setup, frame: frame_for_window() })
+  go_on()
+}
+
+pub fn continue_saved() {
+  @season = saved.diary.season(frame_for_window())
   go_on()
 }
 
@@ -119,6 +125,7 @@ pub fn give_up() {
 fn finish_if_over() {
   if @phase != :hunting or not @hunt.is_over() { return }
   @season.add(Record.of(@hunt))
+  saved.keep(@season)
   @phase = :over
 }
 

@@ -1,4 +1,5 @@
 // A whole game: six generations, each bred from the hunt before it, and then the rematch.
+import json { Json }
 import random { Rng }
 import ./disguise { Disguise }
 import ./hunt { Hunt, Survival, time_limit }
@@ -19,6 +20,7 @@ pub type Brood = List<Larva> where it.size == brood_size
 
 pub data Setup { wood: Wood, frame: Frame, seed: u32 }
 pub data Record { survival: Survival, wrong_pecks: Size }
+pub Record is Json
 
 pub fn Record.of(hunt: Hunt) -> Record {
   Record { survival: hunt.survival, wrong_pecks: hunt.wrong_pecks }

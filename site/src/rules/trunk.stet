@@ -1,5 +1,6 @@
 // A generated stretch of trunk: its cracks, its patches of lichen and moss, and where larvae
 // settle.
+import json { Json }
 import random { Rng }
 import extra/perlin { CellularNoise, Noise }
 import ./disguise { Place }
@@ -11,6 +12,8 @@ pub table Wood | label: Str | plate_width: F64 | plate_height: F64 | crack_width
   pine         | "Pine"     | 112.0            | 190.0             | 0.3
   birch        | "Birch"    | 190.0            | 62.0              | 0.3
 }
+
+pub Wood is Json
 
 pub data Patch { x: F64, y: F64, radius: F64, growth: Place }
 

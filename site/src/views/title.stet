@@ -3,8 +3,10 @@ import ../game
 import ../rules/disguise { Disguise }
 import ../rules/hunt { time_limit, wrong_peck_cost }
 import ../rules/layout { brood_size }
-import ../rules/season { Larva, generations }
+import ../rules/season { Larva, Round, generations }
 import ../rules/trunk { Wood }
+import ../saved
+import ../wording
 import ./portrait { Portrait }
 
 const specimen = Larva {
@@ -42,6 +44,15 @@ pub view Title() {
     }
   </div>
   <button class="primary large" on.click={game.begin()}>"Start hunting"</button>
+  if not saved.diary.records.is_empty() {
+    <button on.click={game.continue_saved()}>
+      if Round.of(saved.diary.records.size) is some(round) {
+        "Continue: {wording.round_name(round)}"
+      } else {
+        "See your last family tree"
+      }
+    </button>
+  }
   <p class="muted rules">
     "{generations} generations of {brood_size} larvae, with {time_limit / 1000} seconds for each. "
     "A wrong peck costs {wrong_peck_cost / 1000} seconds."
