@@ -20,7 +20,6 @@ main {
     radial-gradient(24rem 30rem at 32% 88%, #2f552d88, transparent),
     radial-gradient(20rem 20rem at 36% 14%, #4a642c77, transparent),
     #111a10;
-  background-attachment: fixed;
   min-height: 100dvh;
 }
 
@@ -61,6 +60,29 @@ button.large {
 .ringed .cameo {
   outline: 2px solid var(--missed);
   outline-offset: -1px;
+}
+
+/* These are the parts of the report. */
+.chapter {
+  display: grid;
+  grid-template-columns: minmax(0, 1fr);
+  gap: 1.2rem;
+}
+
+.chapter > header {
+  display: grid;
+  gap: 0.3rem;
+}
+
+.chapter h2 {
+  font-size: 2rem;
+}
+
+.well {
+  padding: 1.2rem;
+  border: 1px solid var(--line);
+  border-radius: 14px;
+  background: rgb(12 18 11 / 0.7);
 }
 
 /* The field is a panel and the trunk, which together fill the window. */

@@ -1,7 +1,10 @@
 // Steps that the page's tests share. They all play tree number 7.
-import test_tabs { BrowserTab, TestColor, becomes_true, css, open_tab, wait }
+import json
+import test_tabs { BrowserTab, TestColor, becomes_true, css, open_blank_tab, open_tab, wait }
+import ./rules/hunt { Time }
 import ./rules/layout { Frame, Spot }
-import ./rules/season { Season, Setup }
+import ./rules/season { Record, Season, Setup }
+import ./saved { Diary }
 
 pub const setup = Setup { wood: :oak, frame: :wide, seed: 7 }
 
@@ -52,4 +55,25 @@ pub fn catch_only(tab: BrowserTab, spots: [Spot], larvae: [Int], pace: Duration)
 
   if larvae.size < spots.size { tab.click("Give up") }
   wait(1s)
+}
+
+// A finished season in which, each round, larva 11 is missed and the others fall in order. They
+// take a second each, except in the last generation and the rematch.
+pub fn steady_season(last_pace: Int = 2000, rematch_pace: Int = 500) -> Season {
+  var season = Season(setup)
+  for round, pace in [1000, 1000, 1000, 1000, 1000, last_pace, rematch_pace] {
+    survival: List<Time> = List.filled_by(12, i => if i == 11 { 30_000 } else { pace * (i + 1) })
+    season.add(Record { survival, wrong_pecks: round })
+  }
+
+  season
+}
+
+pub fn open_report(season: Season) -> BrowserTab {
+  diary = Diary { wood: season.setup.wood, seed: season.setup.seed, records: season.records }
+  tab = open_blank_tab()
+  tab.store(:local, "season", json.encode(diary))
+  tab.visit("/")
+  tab.click("See your last family tree")
+  tab
 }

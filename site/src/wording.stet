@@ -1,4 +1,5 @@
-// How numbers and rounds are put into words.
+// How numbers, rounds and colors are put into words.
+import ./rules/disguise { Disguise, Level }
 import ./rules/hunt { Time, time_limit }
 import ./rules/season { Round, rematch }
 
@@ -14,6 +15,47 @@ pub fn round_name(round: Round) -> Text {
   if round == rematch { "Rematch" } else { "Generation {round + 1}" }
 }
 
+pub fn color(disguise: Disguise) -> Text {
+  shade = if disguise.lightness < 30 {
+    "dark "
+  } else if disguise.lightness > 70 {
+    "pale "
+  } else {
+    ""
+  }
+
+  if disguise.vividness < 8 { return "{shade}gray" }
+  strength = if disguise.vividness < 35 {
+    "dull "
+  } else if disguise.vividness > 65 {
+    "vivid "
+  } else {
+    ""
+  }
+
+  "{shade}{strength}{hue_name(disguise.hue)}"
+}
+
+table hue_name(hue: Level) -> Str {
+  0..=7   => "rust"
+  8..=20  => "brown"
+  21..=36 => "olive"
+  37..=79 => "green"
+  else    => "teal"
+}
+
+const plain = Disguise {
+  size: 0,
+  raggedness: 0,
+  hue: 50,
+  vividness: 50,
+  lightness: 50,
+  place: :bark,
+}
+
+expect color(plain) == "green"
+expect color(Disguise { ..plain, hue: 12, vividness: 20, lightness: 10 }) == "dark dull brown"
+expect color(Disguise { ..plain, vividness: 3, lightness: 90 }) == "pale gray"
 expect seconds(0) == "0.0 s" and seconds(1249) == "1.2 s" and seconds(9950) == "10.0 s"
 expect round_name(0) == "Generation 1" and round_name(6) == "Rematch"
 expect fate(29_999) == "30.0 s" and fate(30_000) == "Missed"

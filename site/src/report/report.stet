@@ -1,11 +1,13 @@
 // The last screen, which is about a finished season.
 import ../game
 import ../rules/season { Season }
+import ./family { Family }
 import ./rematch { Rematch }
 
 pub view Report(season: Season) {
   <article class="report">
     <Rematch season={season}/>
+    <Family season={season}/>
     <footer>
       <button class="primary large" on.click={game.start_over()}>"Hunt on a new tree"</button>
     </footer>

@@ -1,0 +1,47 @@
+import test_tabs { css }
+import ../helpers { open_report, steady_season }
+
+with test_tabs
+
+test "the tree has every larva, and joins each child to its parent" {
+  tab = open_report(steady_season())
+  expect tab.count(css(".tree input")) == 72 and tab.count(css(".tree path")) == 60
+  expect tab.has_text(css("main"), "descends from 3 of the 12 founders")
+  expect tab.count(css(".tree .ringed")) == 6
+
+  // The last three founders have four young each, which stand together in the second row.
+  for column in 0..12 {
+    (from, to) = (2 * (9 + column / 4) + 1, 2 * column + 1)
+    expect tab.count(css(".tree path[d='M{from} 1 v0.5 C{from} 2 {to} 2 {to} 2.5 v0.5']")) == 1
+  }
+
+  second_row = List.filled_by(12, column => {
+    tab.name_of(css(".generation:nth-of-type(2) label:nth-of-type({column + 1}) input"))
+  })
+
+  expect second_row == [3, 6, 9, 12, 2, 5, 8, 11, 1, 4, 7, 10].map(n => "Generation 2, larva {n}")
+}
+
+test "picking a larva shows its traits and its line" {
+  season = steady_season()
+  tab = open_report(season)
+  expect tab.is_checked("Generation 6, larva 12") and tab.is_visible("never found")
+  expect tab.count(css("label.in-line")) == 6 and tab.count(css("path.in-line")) == 5
+
+  tab.click("Generation 3, larva 4")
+  disguise = season.broods[2][3].disguise
+  expect tab.texts(css(".specimen dd")) == [
+    "eaten after 4.0 s",
+    "{disguise.size} of 100",
+    "{disguise.raggedness} of 100",
+    wording.color(disguise),
+    disguise.place.phrase,
+  ]
+  expect tab.count(css("label.in-line")) == 3 and tab.count(css(".line canvas")) == 3
+  for name in ["Generation 1, larva 10", "Generation 2, larva 12", "Generation 3, larva 4"] {
+    expect tab.count(css(".in-line [aria-label='{name}']")) == 1
+  }
+
+  tab.click("Generation 1, larva 1")
+  expect tab.is_visible("It was a founder.") and tab.count(css("path.in-line")) == 0
+}
