@@ -22,8 +22,10 @@ pub data Disguise {
   place: Place,
 }
 
-// A season is only a few generations long, so the young vary far more than real ones do.
-pub const largest_drift = 24
+// A season is only a few generations long, so the young vary far more than real ones do. Half of
+// the drifts are small, so that a good disguise isn't lost at once.
+pub const largest_drift = 28
+const small_drift = 6
 const chance_of_new_place = 0.15
 
 // The first generation is gaudy and smooth, and tries every hue and every place. `number` is the
@@ -65,5 +67,6 @@ pub fn Disguise.resembles(self, parent: Disguise) -> Bool {
 }
 
 fn drifted(level: Level, edit rng: Rng) -> Level {
-  (level + rng.between(-largest_drift, largest_drift)).clamp(0, 100)
+  limit = if rng.chance(0.5) { largest_drift } else { small_drift }
+  (level + rng.between(-limit, limit)).clamp(0, 100)
 }

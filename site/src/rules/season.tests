@@ -31,8 +31,18 @@ test "size and raggedness are both selected at once" {
 }
 
 test "a bird that never looks in cracks fills them with larvae" {
-  season = season_against(u32(each(0..20)), it => if it.place == :crack { time_limit } else { 900 })
-  expect season.broods[generations - 1].count(larva => larva.disguise.place == :crack) >= 8
+  var in_cracks = 0
+  for seed in 0..20 {
+    season = season_against(u32(seed), it => if it.place == :crack { time_limit } else { 900 })
+    (elders, young) = (season.broods[generations - 2], season.broods[generations - 1])
+    expect young
+      .filter_map(larva => larva.parent)
+      .all(parent => elders[parent].disguise.place == :crack)
+    in_cracks += young.count(larva => larva.disguise.place == :crack)
+  }
+
+  // About one child in nine moves out by chance.
+  expect in_cracks >= 200
 }
 
 test "a founder's place in the brood says nothing about its hue" {
