@@ -1,6 +1,7 @@
 // The last screen, which is about a finished season.
 import ../game
 import ../rules/season { Season }
+import ./changes { Changes }
 import ./family { Family }
 import ./rematch { Rematch }
 
@@ -8,6 +9,7 @@ pub view Report(season: Season) {
   <article class="report">
     <Rematch season={season}/>
     <Family season={season}/>
+    <Changes season={season}/>
     <footer>
       <button class="primary large" on.click={game.start_over()}>"Hunt on a new tree"</button>
     </footer>
