@@ -62,7 +62,34 @@ button.large {
   outline-offset: -1px;
 }
 
+.bar {
+  align-self: start;
+  overflow: hidden;
+  border-radius: 4px;
+  background: var(--line);
+}
+
+.bar > div {
+  height: 8px;
+  background: var(--bar-color, var(--leaf));
+}
+
 /* These are the parts of the report. */
+.reading {
+  display: flex;
+  gap: 0.7rem;
+  align-items: baseline;
+}
+
+.reading b {
+  margin-left: auto;
+  font-size: 1.25rem;
+}
+
+.reading :is(b, span) {
+  white-space: nowrap;
+}
+
 .chapter {
   display: grid;
   grid-template-columns: minmax(0, 1fr);

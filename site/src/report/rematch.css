@@ -41,34 +41,8 @@ li {
   margin: 0;
 }
 
-li p {
-  display: flex;
-  gap: 0.7rem;
-  align-items: baseline;
-}
-
-li b {
-  margin-left: auto;
-  font-size: 1.25rem;
-}
-
-li b, li span {
-  white-space: nowrap;
-}
-
-.bar {
-  overflow: hidden;
-  border-radius: 4px;
-  background: var(--line);
-}
-
-.bar div {
-  height: 8px;
-  background: var(--leaf);
-}
-
-.evolved .bar div {
-  background: var(--missed);
+.evolved {
+  --bar-color: var(--missed);
 }
 
 .brood {

@@ -43,7 +43,7 @@ view Bout(season: Season, round: Round, label: Str) {
   live record = season.records[round]
 
   <li class.evolved={round == last_generation}>
-    <p>
+    <p class="reading">
       <strong>{label}</strong>
       <span class="muted">"{@record.missed_count()} missed"</span>
       <b>{wording.seconds(@record.mean_survival())}</b>

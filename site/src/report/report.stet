@@ -3,6 +3,7 @@ import ../game
 import ../rules/season { Season }
 import ./changes { Changes }
 import ./family { Family }
+import ./notes { Notes }
 import ./rematch { Rematch }
 
 pub view Report(season: Season) {
@@ -10,6 +11,7 @@ pub view Report(season: Season) {
     <Rematch season={season}/>
     <Family season={season}/>
     <Changes season={season}/>
+    <Notes season={season}/>
     <footer>
       <button class="primary large" on.click={game.start_over()}>"Hunt on a new tree"</button>
     </footer>

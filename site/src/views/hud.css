@@ -6,11 +6,10 @@
 .clock {
   display: grid;
   gap: 0.3rem;
-  --color: var(--leaf);
 }
 
 .clock.low {
-  --color: var(--wrong);
+  --bar-color: var(--wrong);
 }
 
 .clock p {
@@ -22,18 +21,7 @@
 }
 
 .clock.low p {
-  color: var(--color);
-}
-
-.bar {
-  overflow: hidden;
-  border-radius: 5px;
-  background: var(--line);
-}
-
-.bar div {
-  height: 10px;
-  background: var(--color);
+  color: var(--bar-color);
 }
 
 .crop {
@@ -84,7 +72,6 @@
 
   .clock { width: 7.5rem; text-align: right; }
   .clock p { font-size: 1.5rem; }
-  .bar div { height: 5px; }
   .crop { display: none; }
   .tally { font-size: 0.9rem; line-height: 1.2; }
   .buttons span { position: absolute; overflow: hidden; width: 1px; height: 1px; clip-path: inset(50%); }

@@ -1,0 +1,38 @@
+.notes {
+  display: grid;
+  grid-template-columns: repeat(auto-fit, minmax(min(100%, 24rem), 1fr));
+  gap: 2.5rem 3.5rem;
+}
+
+.chapter {
+  --background: transparent;
+  grid-template-rows: auto 1fr;
+}
+
+.refuges {
+  display: grid;
+  align-content: space-around;
+  gap: 1.2rem;
+  margin: 0;
+  padding: 0;
+  list-style: none;
+}
+
+li {
+  display: grid;
+  grid-template-columns: auto 1fr;
+  gap: 0.3rem 1rem;
+  margin: 0;
+}
+
+.swatch {
+  grid-row: span 2;
+  width: 2.8rem;
+  height: 2.8rem;
+  border: 1px solid rgb(255 255 255 / 0.25);
+  border-radius: 50%;
+}
+
+li:first-child .bar {
+  --bar-color: var(--missed);
+}
