@@ -1,9 +1,30 @@
+import widgets/shortcuts
 import ./game
 import ./report/report { Report }
 import ./views/hud { Hud }
 import ./views/review { Review }
 import ./views/stage { Stage }
 import ./views/title { Title }
+
+type Shortcut = pause | resume
+
+var listener = shortcuts.Listener()
+
+live pause_key: Shortcut = if game.phase == :paused { :resume } else { :pause }
+
+live commands = [
+  shortcuts.Command { id: @pause_key, label: "Pause or go on", keys: "p" },
+  shortcuts.Command { id: @pause_key, label: "Pause or go on", keys: "escape" },
+]
+
+fn run_shortcut(event: KeyEvent) {
+  if event.repeat { return }
+  shortcut = @listener.press(event, @commands) else return
+  match shortcut {
+    :pause => game.pause()
+    :resume => game.resume()
+  }
+}
 
 // On a phone, the screen before may have been scrolled.
 task show_top {
@@ -13,7 +34,7 @@ task show_top {
 }
 
 view Page() {
-  <main id="top" class="dark">
+  <main id="top" class="dark" on.keydown={run_shortcut(event)}>
     if game.phase == :report { <Report season={game.season}/> } else { <Field/> }
   </main>
 }

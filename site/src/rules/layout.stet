@@ -30,6 +30,10 @@ pub fn Frame.holds(self, spot: Spot) -> Bool {
     and margin + reach <= spot.y <= @height - margin - reach
 }
 
+pub fn Frame.nearest_spot(self, x: F64, y: F64) -> Spot {
+  Spot { x: x.round().to_int_clamped(0, @width), y: y.round().to_int_clamped(0, @height) }
+}
+
 fn are_apart(a: Spot, b: Spot) -> Bool {
   (a.x - b.x).abs() > 2 * reach or (a.y - b.y).abs() > 2 * reach
 }

@@ -57,6 +57,14 @@
   gap: 0.5rem;
 }
 
+.keys {
+  font-size: 0.8rem;
+}
+
+@media (hover: none), (orientation: portrait), (max-height: 500px) {
+  .keys { display: none; }
+}
+
 @media (max-height: 680px) {
   .crop { grid-template-columns: repeat(6, minmax(0, 1fr)); }
 }

@@ -43,5 +43,6 @@ pub view Hud() {
         <Icon name={icons.flag}/><span>"Give up"</span>
       </button>
     </div>
+    <p class="keys muted">"Click to peck, or aim with the arrow keys and press Space. P pauses."</p>
   </div>
 }

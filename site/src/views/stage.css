@@ -23,6 +23,7 @@ canvas {
   position: absolute;
   width: 100%;
   height: 100%;
+  outline-offset: -3px;
   cursor: crosshair;
   touch-action: manipulation;
   -webkit-tap-highlight-color: transparent;

@@ -3,7 +3,7 @@ import browser
 import ../game
 import ../paint/backdrop { sharpness }
 import ../paint/picture
-import ../rules/layout { Spot }
+import ./aim
 import ./cover { Cover }
 import ./marks { Marks }
 import ./spotlights { Spotlights }
@@ -22,12 +22,17 @@ pub view Stage() {
         key="{game.scene.trunk.seed} {game.scene.trunk.wood.name} {@frame.name}"
         width={@frame.width * sharpness}
         height={@frame.height * sharpness}
-        role="img"
-        aria-label="The trunk"
+        role="application"
+        aria-label="The trunk. Arrow keys aim, and Space pecks."
+        tabindex="0"
+        autofocus={game.phase == :hunting}
+        on.keydown={aim.press(event)}
+        on.keyup={aim.release(event)}
+        on.blur={aim.release_all()}
         on.pointerdown={peck_at(event)}
         on.mount={await keep_painted(element)}
       ></canvas>
-      if game.phase is :over | :review { <Spotlights/> }
+      if game.phase is :over | :review { <Spotlights/> } else { <aim.Ring/> }
       <Marks/>
     </div>
     <Cover/>
@@ -48,8 +53,6 @@ fn peck_at(event: PointerEvent) {
   if event.button != 0 { return }
   frame = game.scene.trunk.frame
   scale = F64(frame.width) / event.width
-  game.peck(Spot {
-    x: (event.x * scale).round().to_int_clamped(0, frame.width),
-    y: (event.y * scale).round().to_int_clamped(0, frame.height),
-  })
+  aim.put_away()
+  game.peck(frame.nearest_spot(event.x * scale, event.y * scale))
 }
