@@ -5,6 +5,7 @@ import ./rules/layout { Frame, Spot }
 import ./rules/season { Record, Round, Scene, Season, Setup }
 import ./rules/trunk { Wood }
 import ./saved
+import ./sound
 
 pub data Peck { key number: Int, point: Spot, outcome: Outcome }
 
@@ -106,7 +107,12 @@ task keep_time {
 pub fn peck(point: Spot) {
   if @phase is not (:title | :hunting) { return }
   outcome = @hunt.peck(point)
-  if outcome == :ignored { return }
+  match outcome {
+    :caught(_) => sound.chirp(@hunt.caught_count())
+    :wrong => sound.knock()
+    :ignored => return
+  }
+
   @pecks.push(Peck { number: (@pecks.last()?.number else 0) + 1, point, outcome })
   if @pecks.size > most_pecks_shown { _ = @pecks.remove(0) }
 
@@ -126,6 +132,7 @@ fn finish_if_over() {
   if @phase != :hunting or not @hunt.is_over() { return }
   @season.add(Record.of(@hunt))
   saved.keep(@season)
+  sound.call()
   @phase = :over
 }
 

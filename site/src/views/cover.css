@@ -10,7 +10,7 @@
   pointer-events: none;
 }
 
-button {
+.cover :global(button) {
   pointer-events: auto;
 }
 

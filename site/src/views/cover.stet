@@ -3,6 +3,7 @@ import icons { Icon }
 import ../game
 import ../rules/layout { brood_size }
 import ../rules/season { rematch }
+import ../sound
 import ../wording
 
 pub view Cover() {
@@ -23,6 +24,7 @@ pub view Cover() {
         <h2>"Paused"</h2>
         <p>"The trunk is hidden until the clock runs again."</p>
         <button class="primary large" autofocus on.click={game.resume()}>"Keep hunting"</button>
+        <sound.Switch/>
       }
       :over => <h2 class="banner">
         if game.hunt.caught_count() == brood_size { "Picked clean!" } else { "The hunt is over" }

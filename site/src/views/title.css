@@ -32,6 +32,11 @@ h1 em {
   color: var(--foreground);
 }
 
+.choices {
+  display: flex;
+  gap: 0.5rem;
+}
+
 .segmented {
   display: flex;
   width: 100%;

@@ -6,6 +6,7 @@ import ../rules/layout { brood_size }
 import ../rules/season { Larva, Round, generations }
 import ../rules/trunk { Wood }
 import ../saved
+import ../sound
 import ../wording
 import ./portrait { Portrait }
 
@@ -36,12 +37,15 @@ pub view Title() {
       " Try a few practice pecks on this trunk."
     </figcaption>
   </figure>
-  <div class="segmented" role="group" aria-label="Tree">
-    for wood in Wood.all {
-      <button aria-pressed={game.season.setup.wood == wood} on.click={game.choose_wood(wood)}>
-        {wood.label}
-      </button>
-    }
+  <div class="choices">
+    <div class="segmented" role="group" aria-label="Tree">
+      for wood in Wood.all {
+        <button aria-pressed={game.season.setup.wood == wood} on.click={game.choose_wood(wood)}>
+          {wood.label}
+        </button>
+      }
+    </div>
+    <sound.Switch/>
   </div>
   <button class="primary large" on.click={game.begin()}>"Start hunting"</button>
   if not saved.diary.records.is_empty() {
