@@ -3,6 +3,7 @@ import ../game
 import ../rules/season { Season }
 import ./changes { Changes }
 import ./family { Family }
+import ./invite { Invite }
 import ./notes { Notes }
 import ./rematch { Rematch }
 
@@ -14,6 +15,7 @@ pub view Report(season: Season) {
     <Notes season={season}/>
     <footer>
       <button class="primary large" on.click={game.start_over()}>"Hunt on a new tree"</button>
+      <Invite setup={season.setup}/>
     </footer>
   </article>
 }
