@@ -1,5 +1,7 @@
-import test_tabs { css }
-import ./helpers { bare_bark, color_at, open_game, peck, setup }
+import test_tabs { css, open_blank_tab, wait }
+import ./helpers {
+  bare_bark, color_at, open_game, open_report, peck, setup, start_hunt, steady_season,
+}
 import ./rules/layout { Spot }
 import ./rules/season { Season, Setup }
 
@@ -25,4 +27,42 @@ test "choosing birch paints a pale trunk" {
   expect row.sum(spot => color_at(tab, spot).r) < 20 * 120
   tab.click("Birch")
   expect row.sum(spot => color_at(tab, spot).r) > 20 * 120
+}
+
+test "on a phone the trunk is tall, a tap catches a larva, and no screen is too wide" {
+  set_time_limit(2m)
+  tab = open_blank_tab()
+  tab.add_touch_screen()
+  tab.resize(360, 700)
+  tab.visit("/?tree=7")
+  tab.set_frame_rate(10)
+  expect not tab.overflows_horizontally(css("html, .panel"))
+
+  start_hunt(tab)
+  box = tab.bounding_box(css("#trunk"))
+  expect box.width > 350.0 and box.y >= 0.0 and box.y + box.height <= 700.0
+  spot = Season(Setup { ..setup, frame: :tall }).scene(0).layout.spots[0]
+  tab.finger_down(css("#trunk"), F64(spot.x) * box.width / 560.0, F64(spot.y) * box.width / 560.0)
+  tab.finger_up()
+  helpers.peck(tab, bare_bark, frame: :tall)
+  expect tab.is_visible("1 of 12 caught") and tab.is_visible("1 wrong, −2 s")
+  expect tab.bounding_box(css("#trunk")) == box
+
+  tab.click("Give up")
+  wait(1s)
+  expect tab.is_visible("You missed 11.") and not tab.overflows_horizontally(css("html, .panel"))
+}
+
+test "the report fits a phone" {
+  set_time_limit(2m)
+  tab = open_report(steady_season())
+  tab.resize(360, 700)
+  expect not tab.overflows_horizontally(css("html"))
+}
+
+test "the page survives random use" {
+  set_time_limit(4m)
+  tab = open_game()
+  start_hunt(tab)
+  tab.run_random_steps(30)
 }

@@ -2,16 +2,18 @@
 import browser
 import math { tau }
 import random
+import ../rules/layout { reach }
 import ../rules/season { Larva }
 import ./colors { Color }
-import ./pen { Pen, Point, fill_with, stroke_with, trace_line }
+import ./pen { Pen, Point, fill_with, stroke_with, trace_circle, trace_line }
 import ./scrap { Scrap }
 
 const pale = "#cdb98c"
 const dark = "#38240f"
 const amber = "#c99a56"
 
-// Draws the larva around the pen's origin, and within a larva's reach of it.
+// Draws the larva around the pen's origin. It's sized to fit within a larva's reach, and clipped to
+// that as well, since the layout's promises rest on it.
 pub fn draw(pen: Pen, larva: Larva) {
   var rng = random.new(larva.quirk)
   cover = Scrap {
@@ -23,6 +25,9 @@ pub fn draw(pen: Pen, larva: Larva) {
   // The larva carries a large scrap further back, so that it can still hunt.
   neck = max(cover.radius * 0.9, 8.5)
   pen.save()
+  trace_circle(pen, 0.0, 0.0, F64(reach))
+  pen.clip()
+  pen.save()
   pen.rotate(rng.float() * tau)
   for side in [-1.0, 1.0] {
     draw_legs(pen, side, max(cover.radius + 4.0, 13.0))
@@ -32,6 +37,7 @@ pub fn draw(pen: Pen, larva: Larva) {
   draw_body(pen, neck)
   pen.restore()
   cover.draw(pen, edit rng)
+  pen.restore()
 }
 
 fn draw_legs(pen: Pen, side: F64, length: F64) {
@@ -72,8 +78,7 @@ fn draw_body(pen: Pen, neck: F64) {
   fill_with(pen, amber)
   stroke_with(pen, dark, 0.45)
   for side in [-1.0, 1.0] {
-    pen.begin_path()
-    pen.arc(neck + 1.2, 1.6 * side, 0.65, 0, tau)
+    trace_circle(pen, neck + 1.2, 1.6 * side, 0.65)
     fill_with(pen, dark)
   }
 }

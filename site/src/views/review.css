@@ -30,6 +30,10 @@ li {
   text-align: center;
 }
 
+li small {
+  white-space: nowrap;
+}
+
 li strong {
   margin-top: 0.3rem;
 }

@@ -15,6 +15,11 @@
   -webkit-user-select: none;
 }
 
+/* A pinch would push larvae off the screen. */
+.trunk.hunting canvas {
+  touch-action: none;
+}
+
 .trunk.hidden {
   visibility: hidden;
 }

@@ -14,6 +14,7 @@ pub view Stage() {
   <div class="stage">
     <div
       class="trunk"
+      class.hunting={game.phase == :hunting}
       class.hidden={game.phase is :flying | :paused}
       style.--ratio={F64(@frame.width) / F64(@frame.height)}
     >

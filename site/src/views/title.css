@@ -39,7 +39,8 @@ h1 em {
 
 .segmented {
   display: flex;
-  width: 100%;
+  flex: 1;
+  min-width: 0;
 }
 
 .segmented button {
