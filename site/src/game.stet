@@ -148,8 +148,12 @@ pub fn pause() {
   if @phase == :hunting { @phase = :paused }
 }
 
-pub fn resume() {
-  if @phase == :paused { @phase = :hunting }
+// The short wait keeps the second half of a double click from landing on the trunk.
+pub action resume() {
+  skip if running
+
+  await sleep(400ms)
+  if @phase == :paused and Window.is_visible() { @phase = :hunting }
 }
 
 task pause_when_hidden {

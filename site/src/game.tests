@@ -63,7 +63,7 @@ test "a pause stops the clock, and hides the trunk so that it can't be studied" 
   wait(1m)
   expect time_left(tab) == "29.9 s" and not tab.is_visible(css("#trunk"))
   tab.click("Keep hunting")
-  wait(1s)
+  wait(1500ms)  // The clock starts at the first frame after a short wait.
   expect time_left(tab) == "28.9 s" and tab.is_visible(css("#trunk"))
 }
 
@@ -89,4 +89,13 @@ test "the whole trunk is in the window during a hunt, however the window changes
     expect (box.width / box.height).is_near(880.0 / 780.0, 0.01) and box.width > 300.0
     expect not box.overlaps(tab.bounding_box(css(".hud")))
   }
+}
+
+test "a double click on Keep hunting isn't a wrong peck" {
+  tab = open_game()
+  start_hunt(tab)
+  tab.click("Pause")
+  tab.double_click("Keep hunting")
+  wait(1s)
+  expect tab.is_visible(css("#trunk")) and tab.texts(css(".tally")) == ["0 of 12 caught"]
 }
