@@ -108,6 +108,7 @@ pub data Scene { trunk: Trunk, brood: Brood, layout: Layout }
 pub fn Season.scene(self, round: Round) -> Scene {
   require round <= @records.size
   claim identical(result.brood, @broods[if round == rematch { 0 } else { round }])
+  claim result.layout.frame == result.trunk.frame
 
   brood = @broods[round % generations]
   var rng = @setup.chance(:scenery, round)

@@ -92,6 +92,7 @@ const most_tries = 6000
 // it goes. One that never does stays where it is, which is still on screen and clear of the others.
 pub fn Trunk.settle(self, likings: [Place], edit rng: Rng) -> Layout {
   require likings.size == brood_size
+  claim result.frame == @frame
 
   var layout = Layout(@frame)
   for larva, liking in likings {
