@@ -14,6 +14,7 @@ test "the clock counts down, a catch is free, and a wrong peck costs two seconds
   helpers.peck(tab, bare_bark)
   expect time_left(tab) == "22.9 s" and tab.is_visible("2 wrong, −4 s")
   expect tab.count(css(".crop canvas")) == 1
+  expect helpers.portrays(tab, ".crop", helpers.founders[5])
 }
 
 test "practice pecks don't count in the first hunt" {
@@ -24,10 +25,12 @@ test "practice pecks don't count in the first hunt" {
 }
 
 test "every larva is drawn where a peck takes it, and the last one ends the hunt" {
+  set_time_limit(2m)
   tab = open_game()
   start_hunt(tab)
-  for spot in first_spots {
+  for number, spot in first_spots {
     before = color_at(tab, spot)
+    expect helpers.is_scrap_of(before, helpers.founders[number])
     helpers.peck(tab, spot)
     expect color_at(tab, spot) != before
   }

@@ -1,9 +1,10 @@
 // Steps that the page's tests share. They all play tree number 7.
 import json
 import test_tabs { BrowserTab, TestColor, becomes_true, css, open_blank_tab, open_tab, wait }
+import ./paint/colors
 import ./rules/hunt { Time }
 import ./rules/layout { Frame, Spot }
-import ./rules/season { Record, Season, Setup }
+import ./rules/season { Larva, Record, Season, Setup }
 import ./saved { Diary }
 
 pub const setup = Setup { wood: :oak, frame: :wide, seed: 7 }
@@ -23,6 +24,7 @@ pub fn start_hunt(tab: BrowserTab, button: Str = "Start hunting") {
 
 pub fn time_left(tab: BrowserTab) -> Text { tab.texts(css("[role=timer]"))[0] }
 
+pub const founders: List<Larva> = Season(setup).broods[0]
 pub const first_spots: List<Spot> = Season(setup).scene(0).layout.spots
 
 fn on_screen(tab: BrowserTab, spot: Spot, frame: Frame) -> (F64, F64) {
@@ -76,4 +78,22 @@ pub fn open_report(season: Season) -> BrowserTab {
   tab.visit("/")
   tab.click("See your last family tree")
   tab
+}
+
+// Whether a pixel could be part of this larva's scrap, or of its darker and lighter specks. The
+// trunk's shade changes its brightness, so only the shares of red and green are compared.
+pub fn is_scrap_of(pixel: TestColor, larva: Larva) -> Bool {
+  [-12.0, -8.0, -4.0, 0.0, 4.0, 8.0].any(speck => {
+    scrap = colors.of_scrap(larva.disguise).lighter(speck).rgb()
+    (seen, expected) = (F64(pixel.r + pixel.g + pixel.b), scrap.red + scrap.green + scrap.blue)
+    (F64(pixel.r) / seen).is_near(scrap.red / expected, 0.025)
+      and (F64(pixel.g) / seen).is_near(scrap.green / expected, 0.025)
+  })
+}
+
+// Whether the portrait inside an element is of this larva.
+pub fn portrays(tab: BrowserTab, selector: Str, larva: Larva) -> Bool {
+  canvas = css("{selector} canvas")
+  middle = tab.bounding_box(canvas).width / 2.0
+  is_scrap_of(tab.color_at(canvas, middle, middle), larva)
 }

@@ -45,3 +45,19 @@ test "picking a larva shows its traits and its line" {
   tab.click("Generation 1, larva 1")
   expect tab.is_visible("It was a founder.") and tab.count(css("path.in-line")) == 0
 }
+
+test "each place in the tree shows its own larva" {
+  set_time_limit(2m)
+  season = steady_season()
+  tab = open_report(season)
+  for generation, brood in season.broods {
+    for number in [0, 7] {
+      node = "label:has([aria-label='Generation {generation + 1}, larva {number + 1}'])"
+      expect helpers.portrays(tab, node, brood[number])
+    }
+  }
+
+  expect helpers.portrays(tab, ".close-up", season.broods[5][11])
+  tab.click("Generation 1, larva 2")
+  expect helpers.portrays(tab, ".close-up", season.broods[0][1])
+}

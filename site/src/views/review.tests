@@ -22,11 +22,15 @@ test "the larvae that were missed are ringed where they lie, and they all breed"
 }
 
 test "when only one is missed, the last two to be caught breed with it" {
+  set_time_limit(2m)
   tab = open_game()
   start_hunt(tab)
   catch_only(tab, first_spots, [11, 10, 9, 8, 7, 6, 5, 4, 2, 1, 0], 500ms)
   expect tab.is_visible("The 3 that lasted longest become parents.")
   expect tab.texts(css(".parents li")) == ["Missed 4 young", "5.5 s 4 young", "5.0 s 4 young"]
+  for rank, parent in [3, 0, 1] {
+    expect helpers.portrays(tab, ".parents li:nth-child({rank + 1})", helpers.founders[parent])
+  }
 }
 
 test "a late Space doesn't skip the review, and a double click skips no generation" {
