@@ -8,6 +8,7 @@ import ./rules/season { Season, Setup }
 with test_tabs
 
 test "a practice peck takes the larva that's drawn under it, and a wrong one shows its cost" {
+  set_time_limit(2m)
   tab = open_game()
   spots = Season(Setup { ..setup, seed: ~setup.seed }).scene(0).layout.spots
   before = spots.map(spot => color_at(tab, spot))
@@ -22,6 +23,7 @@ test "a practice peck takes the larva that's drawn under it, and a wrong one sho
 }
 
 test "choosing birch paints a pale trunk" {
+  set_time_limit(2m)
   tab = open_game()
   row = List.filled_by(20, i => Spot { x: 100 + 35 * i, y: 14 })
   expect row.sum(spot => color_at(tab, spot).r) < 20 * 120

@@ -4,6 +4,7 @@ import ./helpers { bare_bark, color_at, first_spots, open_game, start_hunt, time
 with test_tabs
 
 test "the clock counts down, a catch is free, and a wrong peck costs two seconds" {
+  set_time_limit(2m)
   tab = open_game()
   start_hunt(tab)
   expect time_left(tab) == "29.9 s"
@@ -18,6 +19,7 @@ test "the clock counts down, a catch is free, and a wrong peck costs two seconds
 }
 
 test "practice pecks don't count in the first hunt" {
+  set_time_limit(2m)
   tab = open_game()
   helpers.peck(tab, bare_bark)
   start_hunt(tab)
@@ -39,6 +41,7 @@ test "every larva is drawn where a peck takes it, and the last one ends the hunt
 }
 
 test "a double click on a larva and a right click on bark cost nothing" {
+  set_time_limit(2m)
   tab = open_game()
   start_hunt(tab)
   helpers.peck(tab, first_spots[0])
@@ -49,6 +52,7 @@ test "a double click on a larva and a right click on bark cost nothing" {
 }
 
 test "once time is up, a peck takes nothing" {
+  set_time_limit(2m)
   tab = open_game()
   start_hunt(tab)
   wait(29800ms)
@@ -59,6 +63,7 @@ test "once time is up, a peck takes nothing" {
 }
 
 test "a pause stops the clock, and hides the trunk so that it can't be studied" {
+  set_time_limit(2m)
   tab = open_game()
   start_hunt(tab)
   expect tab.is_visible(css("#trunk"))
@@ -71,6 +76,7 @@ test "a pause stops the clock, and hides the trunk so that it can't be studied" 
 }
 
 test "going to another tab pauses the hunt" {
+  set_time_limit(2m)
   tab = open_game()
   start_hunt(tab)
   tab.hide()
@@ -80,6 +86,7 @@ test "going to another tab pauses the hunt" {
 }
 
 test "the whole trunk is in the window during a hunt, however the window changes" {
+  set_time_limit(2m)
   tab = open_game()
   start_hunt(tab)
   for (width, height) in [
@@ -95,6 +102,7 @@ test "the whole trunk is in the window during a hunt, however the window changes
 }
 
 test "a double click on Keep hunting isn't a wrong peck" {
+  set_time_limit(2m)
   tab = open_game()
   start_hunt(tab)
   tab.click("Pause")

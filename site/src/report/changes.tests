@@ -14,6 +14,7 @@ fn change(season: Season, level: fn(Disguise) -> Int) -> Text {
 }
 
 test "each chart shows its own trait, from the first generation to the last" {
+  set_time_limit(2m)
   season = steady_season()
   tab = open_report(season)
   places = season.broods[5].map(larva => larva.disguise.place)

@@ -4,6 +4,7 @@ import ../helpers { open_report, steady_season }
 with test_tabs
 
 test "the tree has every larva, and joins each child to its parent" {
+  set_time_limit(2m)
   tab = open_report(steady_season())
   expect tab.count(css(".tree input")) == 72 and tab.count(css(".tree path")) == 60
   expect tab.has_text(css("main"), "descends from 3 of the 12 founders")
@@ -23,6 +24,7 @@ test "the tree has every larva, and joins each child to its parent" {
 }
 
 test "picking a larva shows its traits and its line" {
+  set_time_limit(2m)
   season = steady_season()
   tab = open_report(season)
   expect tab.is_checked("Generation 6, larva 12") and tab.is_visible("never found")

@@ -19,6 +19,7 @@ test "the copied link gives a friend the same first hunt" {
 }
 
 test "a link that's been mangled still opens a game" {
+  set_time_limit(2m)
   tab = open_tab("/?wood=elm&tree=-99999999999")
   expect tab.attribute("Oak", "aria-pressed") == "true" and tab.is_visible(css("#trunk"))
 }

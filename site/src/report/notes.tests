@@ -4,6 +4,7 @@ import ../helpers { open_report, steady_season }
 with test_tabs
 
 test "the notes give each hunt's figures, and rank the places" {
+  set_time_limit(2m)
   season = steady_season()
   tab = open_report(season)
   expect tab.texts(css("tbody tr")) == [

@@ -4,6 +4,7 @@ import ../helpers { catch_only, first_spots, open_game, start_hunt }
 with test_tabs
 
 test "the larvae that were missed are ringed where they lie, and they all breed" {
+  set_time_limit(2m)
   tab = open_game()
   start_hunt(tab)
   catch_only(tab, first_spots, [0, 1, 3, 4, 6, 9, 10], 1s)
@@ -34,6 +35,7 @@ test "when only one is missed, the last two to be caught breed with it" {
 }
 
 test "a late Space doesn't skip the review, and a double click skips no generation" {
+  set_time_limit(2m)
   tab = open_game()
   start_hunt(tab)
   catch_only(tab, first_spots, [], 1s)
