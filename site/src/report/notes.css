@@ -5,8 +5,11 @@
 }
 
 .chapter {
-  --background: transparent;
   grid-template-rows: auto 1fr;
+}
+
+.chapter :global(:is(div:has(table), table, thead, tbody, tr, th, td)) {
+  background: none;
 }
 
 .refuges {

@@ -58,7 +58,7 @@ pub view Title() {
     </button>
   }
   <p class="muted rules">
-    "{generations} generations of {brood_size} larvae, with {time_limit / 1000} seconds for each."
+    "{generations} generations of {brood_size} larvae, {time_limit / 1000} seconds a hunt."
     <br/>
     "A wrong peck costs {wrong_peck_cost / 1000} seconds."
   </p>
