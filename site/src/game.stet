@@ -109,7 +109,7 @@ pub fn peck(point: Spot) {
   outcome = @hunt.peck(point)
   match outcome {
     :caught(_) => sound.chirp(@hunt.caught_count())
-    :wrong => sound.knock()
+    :wrong(_) => sound.knock()
     :ignored => return
   }
 

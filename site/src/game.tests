@@ -3,7 +3,7 @@ import ./helpers { bare_bark, color_at, first_spots, open_game, start_hunt, time
 
 with test_tabs
 
-test "the clock counts down, a catch is free, and a wrong peck costs two seconds" {
+test "the clock counts down, a catch is free, and wrong pecks cost two seconds and then four" {
   set_time_limit(2m)
   tab = open_game()
   start_hunt(tab)
@@ -13,7 +13,8 @@ test "the clock counts down, a catch is free, and a wrong peck costs two seconds
   expect time_left(tab) == "26.9 s" and tab.texts(css(".tally")) == ["1 of 12 caught"]
   helpers.peck(tab, bare_bark)
   helpers.peck(tab, bare_bark)
-  expect time_left(tab) == "22.9 s" and tab.is_visible("2 wrong, −4 s")
+  expect time_left(tab) == "20.9 s" and tab.is_visible("2 wrong, −6 s")
+  expect tab.texts(css(".cost")) == ["−2 s", "−4 s"]
   expect tab.count(css(".crop canvas")) == 1
   expect helpers.portrays(tab, ".crop", helpers.founders[5])
 }

@@ -2,7 +2,10 @@
 import ./layout { Layout, Spot, brood_size }
 
 pub const time_limit = 30_000
-pub const wrong_peck_cost = 2000
+
+// Each wrong peck costs this much more than the one before. At a flat cost, pecking blindly would
+// beat looking once a brood had gathered in a place as small as the moss.
+pub const wrong_peck_step = 2000
 
 // The second half of a double click lands where a larva has just been, and isn't held against you.
 const swallowing_time = 500
@@ -12,7 +15,8 @@ pub type Time = Int where 0 <= it <= time_limit
 // How long each larva lasted. One that was never found lasted for the whole time limit.
 pub type Survival = List<Time> where it.size == brood_size
 
-pub type Outcome = caught(Int) | wrong | ignored
+// These hold the larva that was caught, or the time that was charged.
+pub type Outcome = caught(Int) | wrong(Int) | ignored
 
 pub type Hunt {
   pub readonly layout: Layout,
@@ -22,8 +26,8 @@ pub type Hunt {
 }
   // However fast you peck, the clock has charged you for every wrong one, and it runs out long
   // before you could cover the trunk.
-  claim @wrong_pecks * wrong_peck_cost <= @clock or @clock == time_limit
-  claim @wrong_pecks <= 15
+  claim @wrong_pecks <= 5
+  claim [0, 2000, 6000, 12_000, 20_000, 30_000][@wrong_pecks] <= @clock
   claim every time in @survival { time <= @clock or time == time_limit }
 
 pub fn Hunt.new(take layout: Layout) -> Hunt {
@@ -39,6 +43,9 @@ pub fn Hunt.is_hiding(self, larva: Int) -> Bool {
 }
 
 pub fn Hunt.caught_count(self) -> Size { @survival.count(time => time < time_limit) }
+
+// What the wrong pecks have cost in all.
+pub fn Hunt.time_lost(self) -> Int { wrong_peck_step * @wrong_pecks * (@wrong_pecks + 1) / 2 }
 
 // The larvae that have been caught, from the first to the latest.
 pub fn Hunt.catch_order(self) -> List<Int> {
@@ -71,11 +78,12 @@ pub fn Hunt.peck(edit self, point: Spot) -> Outcome {
 
   // A peck at no larva costs time, and no other peck does.
   claim if not before.is_over() and not @layout.spots.any(spot => spot.reaches(point)) {
-    result == :wrong
+    result is :wrong(_)
   }
 
-  claim if result == :wrong {
-    @clock == min(before.clock + wrong_peck_cost, time_limit)
+  claim if result is :wrong(cost) {
+    cost == [2000, 4000, 6000, 8000, 10_000][before.wrong_pecks]
+      and @clock == min(before.clock + cost, time_limit)
       and @wrong_pecks == before.wrong_pecks + 1
   } else {
     @clock == before.clock and @wrong_pecks == before.wrong_pecks
@@ -91,7 +99,8 @@ pub fn Hunt.peck(edit self, point: Spot) -> Outcome {
     if @clock - @survival[larva] < swallowing_time { return :ignored }
   }
 
-  @clock = min(@clock + wrong_peck_cost, time_limit)
   @wrong_pecks += 1
-  :wrong
+  cost = @wrong_pecks * wrong_peck_step
+  @clock = min(@clock + cost, time_limit)
+  :wrong(cost)
 }

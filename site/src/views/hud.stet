@@ -1,7 +1,7 @@
 // The panel during a hunt: the clock, the catch so far, and the ways to stop.
 import icons { Icon }
 import ../game
-import ../rules/hunt { Hunt, time_limit, wrong_peck_cost }
+import ../rules/hunt { Hunt, time_limit }
 import ../rules/layout { brood_size }
 import ../wording
 import ./portrait { Portrait }
@@ -31,7 +31,7 @@ pub view Hud() {
     <p class="tally" role="status">
       <strong>"{@catch_order.size} of {brood_size} caught"</strong>
       if @hunt.wrong_pecks > 0 {
-        lost = @hunt.wrong_pecks * wrong_peck_cost / 1000
+        lost = @hunt.time_lost() / 1000
         <span>"{@hunt.wrong_pecks} wrong, −{lost} s"</span>
       }
     </p>

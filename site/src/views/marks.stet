@@ -1,6 +1,5 @@
 // What a peck leaves behind for a moment.
 import ../game { Peck }
-import ../rules/hunt { wrong_peck_cost }
 import ./portrait { Portrait }
 
 pub view Marks() {
@@ -19,9 +18,9 @@ view PeckMark(peck: Peck) {
   >
     if peck.outcome is :caught(larva) {
       <div class="morsel"><Portrait larva={game.scene.brood[larva]}/></div>
-    } else {
+    } else if peck.outcome is :wrong(cost) {
       <span class="dent"></span>
-      <b class="cost">"−{wrong_peck_cost / 1000} s"</b>
+      <b class="cost">"−{cost / 1000} s"</b>
     }
     <svg class="beak" viewBox="0 0 120 120">
       <path fill="#2b2620" d="M0 120 Q34 62 78 22 L94 42 Q50 84 0 120Z"/>

@@ -1,7 +1,7 @@
 // The panel of the first screen, beside a trunk to practice on.
 import ../game
 import ../rules/disguise { Disguise }
-import ../rules/hunt { time_limit, wrong_peck_cost }
+import ../rules/hunt { time_limit, wrong_peck_step }
 import ../rules/layout { brood_size }
 import ../rules/season { Larva, Round, generations }
 import ../rules/trunk { Wood }
@@ -60,6 +60,6 @@ pub view Title() {
   <p class="muted rules">
     "{generations} generations of {brood_size} larvae, {time_limit / 1000} seconds a hunt."
     <br/>
-    "A wrong peck costs {wrong_peck_cost / 1000} seconds."
+    "A wrong peck costs {wrong_peck_step / 1000} seconds, and each one after it costs more."
   </p>
 }

@@ -1,0 +1,85 @@
+// Blind pecking at its best, against a slow but careful bird. A blind peck can be lucky, so these
+// tests compare many hunts.
+import random { Rng }
+import ./disguise { Place }
+import ./layout { Frame, Layout }
+import ./season { Record }
+import ./trunk { Trunk, Wood }
+
+const hunts = 200
+
+fn hunt_carefully(layout: Layout) -> Hunt {
+  var hunt = Hunt(layout)
+  for spot in layout.spots {
+    hunt.wait(4000)
+    _ = hunt.peck(spot)
+  }
+
+  hunt
+}
+
+// A blind bird knows which kind of place the brood is in. It pecks at least `depth` inside that,
+// and `spacing` away from its earlier pecks.
+data Habit { depth: F64, spacing: Int }
+
+const casual = Habit { depth: 0.0, spacing: 24 }
+
+// This one has also learned that larvae keep away from a place's edge.
+fn shrewd(place: Place) -> Habit {
+  Habit { depth: if place == :crack { 8.0 } else { 20.0 }, spacing: 36 }
+}
+
+fn distance(a: Spot, b: Spot) -> F64 { F64(a.x - b.x).hypot(F64(a.y - b.y)) }
+
+fn is_inside(trunk: Trunk, place: Place, point: Spot, depth: F64) -> Bool {
+  [(0.0, 0.0), (depth, 0.0), (-depth, 0.0), (0.0, depth), (0.0, -depth)].all(
+    ((across, down)) => trunk.place_at(F64(point.x) + across, F64(point.y) + down) == place
+  )
+}
+
+// Pecks five times a second. It sees where each larva that it caught was, and knows that no other
+// is right beside that. If it runs out of likely ground, it gets less fussy.
+fn hunt_blindly(trunk: Trunk, layout: Layout, place: Place, habit: Habit, edit rng: Rng) -> Hunt {
+  var hunt = Hunt(layout), tried = List<Spot>(), eaten = List<Spot>(), rejected = 0
+  while not hunt.is_over() {
+    point = Spot { x: rng.below(trunk.frame.width), y: rng.below(trunk.frame.height) }
+    is_likely = trunk.frame.holds(point)
+      and tried.all(other => distance(other, point) > F64(habit.spacing))
+      and eaten.all(other => distance(other, point) > 44.0)
+      and is_inside(trunk, place, point, habit.depth * 0.5.powi(rejected / 2000))
+    rejected += 1
+    if not is_likely and rejected < 20_000 { continue }
+
+    rejected = 0
+    hunt.wait(200)
+    if hunt.peck(point) is :caught(larva) { eaten.push(layout.spots[larva]) }
+    tried.push(point)
+  }
+
+  hunt
+}
+
+test "blind pecking loses to a slow look, even when it knows where the whole brood rests" {
+  set_time_limit(2m)
+  (wood, frame) = (each(Wood.oak, Wood.pine, Wood.birch), each(Frame.wide, Frame.tall))
+  place = each(Place.lichen, Place.moss, Place.crack, Place.bark)
+  for habit in [casual, shrewd(place)] {
+    var catches = 0, lucky_hunts = 0, blind_survival = 0, careful_survival = 0
+    for seed in 0..hunts {
+      var rng = random.new(seed + hunts)
+      trunk = Trunk(wood, frame, u32(seed))
+      layout = trunk.settle(List.filled(brood_size, place), edit rng)
+      (careful, blind) =
+        (hunt_carefully(layout), hunt_blindly(trunk, layout, place, habit, edit rng))
+      expect careful.caught_count() == 7
+      catches += blind.caught_count()
+      if blind.caught_count() > 7 { lucky_hunts += 1 }
+      blind_survival += Record.of(blind).mean_survival()
+      careful_survival += Record.of(careful).mean_survival()
+    }
+
+    expect catches < 4 * hunts
+    expect lucky_hunts <= hunts / 10
+    expect blind_survival > careful_survival
+  }
+}
