@@ -2,18 +2,25 @@
 import ./hunt { Hunt, Time }
 import ./layout { Spot, brood_size }
 
-// A bird looks for a while, and then pecks.
-pub data Move { looking: Time, point: Spot }
+// A bird looks for a while, and then pecks. A careful one may take a second look, and think better
+// of it.
+pub data Move { looking: Time, point: Spot, second_look: Time } where second_look <= 2000
 
 // Two birds hunt the same larvae. The hasty one makes every move. The careful one looks for just as
-// long, but leaves out each peck with which the hasty one caught nothing.
+// long, but leaves out each peck with which the hasty one caught nothing, and takes its second look
+// in place of each wrong one.
 data Rivals { hasty: Hunt, careful: Hunt }
 
 fn Rivals.after(self, move: Move) -> Rivals {
   var hasty = @hasty, careful = @careful
   hasty.wait(move.looking)
   careful.wait(move.looking)
-  if hasty.peck(move.point) is :caught(_) { _ = careful.peck(move.point) }
+  match hasty.peck(move.point) {
+    :caught(_) => _ = careful.peck(move.point)
+    :wrong(_) => careful.wait(move.second_look)
+    :ignored => {}
+  }
+
   Rivals { hasty, careful }
 }
 

@@ -59,6 +59,15 @@ pub fn Disguise.passed_on(self, edit rng: Rng) -> Disguise {
 }
 
 pub fn Disguise.resembles(self, parent: Disguise) -> Bool {
+  spec drifts = [
+    @size - parent.size,
+    @raggedness - parent.raggedness,
+    @hue - parent.hue,
+    @vividness - parent.vividness,
+    @lightness - parent.lightness,
+  ]
+  claim result == every drift in drifts { -28 <= drift <= 28 }
+
   (@size - parent.size).abs() <= largest_drift
     and (@raggedness - parent.raggedness).abs() <= largest_drift
     and (@hue - parent.hue).abs() <= largest_drift

@@ -31,13 +31,15 @@ pub type Hunt {
   claim every time in @survival { time <= @clock or time == time_limit }
 
 pub fn Hunt.new(take layout: Layout) -> Hunt {
-  claim result.clock == 0 and every time in result.survival { time == time_limit }
+  claim identical(result.layout, layout) and result.clock == 0 and result.wrong_pecks == 0
+  claim every time in result.survival { time == 30_000 }
 
   Hunt { layout, clock: 0, survival: List.filled(brood_size, time_limit), wrong_pecks: 0 }
 }
 
 pub fn Hunt.is_hiding(self, larva: Int) -> Bool {
   require 0 <= larva < brood_size
+  claim result == (@survival[larva] == 30_000)
 
   @survival[larva] == time_limit
 }
@@ -45,7 +47,11 @@ pub fn Hunt.is_hiding(self, larva: Int) -> Bool {
 pub fn Hunt.caught_count(self) -> Size { @survival.count(time => time < time_limit) }
 
 // What the wrong pecks have cost in all.
-pub fn Hunt.time_lost(self) -> Int { wrong_peck_step * @wrong_pecks * (@wrong_pecks + 1) / 2 }
+pub fn Hunt.time_lost(self) -> Int {
+  claim result == [0, 2000, 6000, 12_000, 20_000, 30_000][@wrong_pecks]
+
+  wrong_peck_step * @wrong_pecks * (@wrong_pecks + 1) / 2
+}
 
 // The larvae that have been caught, from the first to the latest.
 pub fn Hunt.catch_order(self) -> List<Int> {
@@ -56,6 +62,8 @@ pub fn Hunt.catch_order(self) -> List<Int> {
 }
 
 pub fn Hunt.is_over(self) -> Bool {
+  claim result == (@clock == 30_000 or every larva in 0..12 { not @is_hiding(larva) })
+
   @clock == time_limit or @survival.all(time => time < time_limit)
 }
 
@@ -76,7 +84,14 @@ pub fn Hunt.peck(edit self, point: Spot) -> Outcome {
       and @survival[larva] == (if is_taken { before.clock } else { before.survival[larva] })
   }
 
-  // A peck at no larva costs time, and no other peck does.
+  // The only free peck that catches nothing is the second half of a double click.
+  spec is_double_click = any larva, spot in before.layout.spots {
+    spot.reaches(point) and 0 <= before.clock - before.survival[larva] < 500
+  }
+
+  claim (result == :ignored) == (before.is_over() or is_double_click)
+
+  // A peck at no larva is wrong. That costs time, and no other peck does.
   claim if not before.is_over() and not @layout.spots.any(spot => spot.reaches(point)) {
     result is :wrong(_)
   }

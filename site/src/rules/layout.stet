@@ -17,6 +17,7 @@ pub table Frame | width: Int | height: Int {
 pub data Spot { x: Int, y: Int } where 0 <= x <= 1000 and 0 <= y <= 1000
 
 pub fn Spot.reaches(self, point: Spot) -> Bool {
+  claim result == ((@x - point.x) * (@x - point.x) + (@y - point.y) * (@y - point.y) <= 24 * 24)
   claim if result {
     (@x - point.x).abs() <= reach and (@y - point.y).abs() <= reach
   }
@@ -83,7 +84,9 @@ pub fn Layout.larva_at(self, point: Spot) -> Int? {
 pub proof fn no_larva_is_cut_off(layout: Layout, point: Spot) {
   claim every spot in layout.spots {
     if spot.reaches(point) {
-      0 < point.x < layout.frame.width and 0 < point.y < layout.frame.height
+      0 < point.x < layout.frame.width
+        and 0 < point.y < layout.frame.height
+        and margin <= point.x <= layout.frame.width - margin
     }
   }
 }

@@ -23,6 +23,8 @@ pub data Record { survival: Survival, wrong_pecks: Size }
 pub Record is Json
 
 pub fn Record.of(hunt: Hunt) -> Record {
+  claim result.survival == hunt.survival and result.wrong_pecks == hunt.wrong_pecks
+
   Record { survival: hunt.survival, wrong_pecks: hunt.wrong_pecks }
 }
 
@@ -30,7 +32,11 @@ pub fn Record.is_missed(self, larva: Int) -> Bool { @survival[larva] == time_lim
 
 pub fn Record.missed_count(self) -> Size { @survival.count(time => time == time_limit) }
 
-pub fn Record.mean_survival(self) -> Int { @survival.sum(time => Int(time)) / brood_size }
+pub fn Record.mean_survival(self) -> Int {
+  claim 12 * result <= @survival.sum(time => Int(time)) < 12 * (result + 1)
+
+  @survival.sum(time => Int(time)) / brood_size
+}
 
 spec fn descends(young: Brood, elders: Brood, survival: Survival) -> Bool {
   every egg, parent in selection.deal_eggs(survival) {
@@ -50,7 +56,7 @@ pub type Season {
   }
 
 pub fn Season.new(setup: Setup) -> Season {
-  claim result.records.is_empty()
+  claim result.records.is_empty() and result.setup == setup
 
   var rng = setup.chance(:hatching, 0)
   var founders = List<Larva>()
@@ -73,7 +79,7 @@ pub fn Season.next_round(self) -> Round? { Round.of(@records.size) }
 // Records the hunt of the next round, and hatches the generation that follows from it.
 pub fn Season.add(edit self, take record: Record) {
   require @records.size <= rematch
-  claim @records == old @records + [record]
+  claim @records == old @records + [record] and @setup == old @setup
   claim every round, brood in old @broods { identical(@broods[round], brood) }
 
   round = @records.size
@@ -108,7 +114,7 @@ pub data Scene { trunk: Trunk, brood: Brood, layout: Layout }
 pub fn Season.scene(self, round: Round) -> Scene {
   require round <= @records.size
   claim identical(result.brood, @broods[if round == rematch { 0 } else { round }])
-  claim result.layout.frame == result.trunk.frame
+  claim result.layout.frame == result.trunk.frame and result.trunk.frame == @setup.frame
 
   brood = @broods[round % generations]
   var rng = @setup.chance(:scenery, round)

@@ -11,6 +11,16 @@ pub fn judge(last_generation: Record, rematch: Record) -> Verdict {
   claim if result is :harder(tenths) { is_longer and tenths >= 11 }
   claim if result is :easier(tenths) { not is_longer and tenths <= 9 }
 
+  // A difference of a tenth is always reported, and the figure is right to the nearest tenth. An
+  // average of no time at all counts as a millisecond.
+  spec last = max(last_generation.mean_survival(), 1)
+  spec first = max(rematch.mean_survival(), 1)
+  claim (result is :harder(_)) == (10 * (last - first) >= first)
+  claim (result is :easier(_)) == (10 * (first - last) >= first)
+  claim if result is :harder(tenths) | :easier(tenths) {
+    2 * (tenths * first - 10 * last).abs() <= first
+  }
+
   (evolved, founders) = (max(last_generation.mean_survival(), 1), max(rematch.mean_survival(), 1))
   tenths = (evolved * 10 + founders / 2) / founders
   if evolved * 10 >= founders * 11 {
