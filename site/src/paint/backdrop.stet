@@ -79,7 +79,8 @@ fn add_scraps(pen: Pen, trunk: Trunk, edit rng: Rng) {
 
     pen.save()
     pen.translate(at.x, at.y)
-    scrap.draw(pen, edit rng)
+    outline = scrap.outline(edit rng)
+    scrap.draw(pen, outline, edit rng)
     pen.restore()
   }
 }

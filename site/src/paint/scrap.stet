@@ -9,12 +9,15 @@ import ./pen { Pen, Point, fill_with, stroke_with, trace_blob, trace_circle }
 
 const corners = 30
 
+// This is in radii. It leaves room for a larva's jaws and legs between its scrap and its reach.
+const longest_lobe = 1.3
+
 pub data Scrap { radius: F64, raggedness: Level, color: Color }
 
 pub fn radius_for(size: Level) -> F64 { 6.5 + 0.095 * F64(size) }
 
 // A smooth scrap is nearly round. A ragged one is lopsided, and torn into lobes.
-fn Scrap.outline(self, edit rng: Rng) -> List<Point> {
+pub fn Scrap.outline(self, edit rng: Rng) -> List<Point> {
   (long_way, bulge) = (rng.float() * tau, rng.float() * tau)
   ragged = F64(@raggedness) / 100.0
   List.filled_by(corners, corner => {
@@ -26,13 +29,20 @@ fn Scrap.outline(self, edit rng: Rng) -> List<Point> {
       0.2 * rng.float()
     }
 
-    Point.at_angle(angle, @radius * (1.0 + lean * (0.3 + 0.7 * ragged) + tear * ragged))
+    stretch = 1.0 + lean * (0.3 + 0.7 * ragged) + tear * ragged
+    Point.at_angle(angle, @radius * min(stretch, longest_lobe))
   })
 }
 
+// About how far an outline extends in a direction, going by the corners on either side.
+pub fn extent(outline: [Point], angle: F64) -> F64 {
+  corner = (angle / tau * F64(corners)).floor().to_int_clamped()
+  (a, b) = (outline[corner.floor_mod(corners)], outline[(corner + 1).floor_mod(corners)])
+  max(a.x.hypot(a.y), b.x.hypot(b.y))
+}
+
 // Draws the scrap around the pen's origin.
-pub fn Scrap.draw(self, pen: Pen, edit rng: Rng) {
-  outline = @outline(edit rng)
+pub fn Scrap.draw(self, pen: Pen, outline: [Point], edit rng: Rng) {
   trace_blob(pen, outline.map(point => Point { x: point.x + 0.9, y: point.y + 1.3 }))
   fill_with(pen, "rgb(10 8 4 / 0.4)")
 
