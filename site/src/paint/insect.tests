@@ -1,4 +1,8 @@
+import test_tabs { BrowserTab, TestColor, css }
+import ../helpers
 import ../rules/disguise { Disguise, Level }
+import ../rules/hunt { Time }
+import ../rules/season { Record, Season, generations, rematch }
 
 fn larva_with(size: Level, raggedness: Level, quirk: Int) -> Larva {
   Larva {
@@ -99,5 +103,98 @@ test "even the largest and most ragged scraps fit, and hide no limb" {
     figure = figure_of(larva_with(size, 100, quirk))
     expect_within_reach(figure)
     expect_limbs_to_show(figure)
+  }
+}
+
+// The tests from here on read the canvas, to see that it has the shapes that were checked above.
+
+// A finished season in which large and ragged scraps lasted longest, or else small and smooth ones.
+fn season_favoring(is_large: Bool) -> Season {
+  var season = Season(helpers.setup)
+  for round in 0..=rematch {
+    survival: List<Time> = season.broods[round % generations].map(larva => {
+      bulk = larva.disguise.size + larva.disguise.raggedness
+      100 * (if is_large { bulk } else { 200 - bulk })
+    })
+
+    season.add(Record { survival, wrong_pecks: 0 })
+  }
+
+  season
+}
+
+// The color at a point of a canvas, on which a unit is `scale` pixels and the larva is at `center`.
+data Lens { tab: BrowserTab, canvas: Text, scale: F64, center: Point }
+
+fn Lens.at(self, point: Point) -> TestColor {
+  @tab.color_at(@canvas, (@center.x + point.x) * @scale, (@center.y + point.y) * @scale)
+}
+
+fn is_amber(pixel: TestColor) -> Bool { pixel == TestColor { r: 201, g: 154, b: 86, a: 255 } }
+
+// Whether a point is clear of the strip that has the body and jaws, and of every leg.
+fn is_clear_of_insect(figure: Figure, point: Point) -> Bool {
+  along = turned(point, -figure.heading)
+  along.y.abs() > 6.0 and figure.legs.all(leg => {
+    List
+      .filled_by(21, step => F64(step) / 20.0)
+      .flat_map(share => [
+        between(leg.root, leg.middle, share),
+        between(leg.middle, leg.tip, share),
+      ])
+      .all(on_leg => (on_leg.x - along.x).hypot(on_leg.y - along.y) > 1.6)
+  })
+}
+
+test "a portrait shows the scrap's own outline, both jaws and all six legs" with test_tabs {
+  set_time_limit(2m)
+  is_large = each(true, false)
+  season = season_favoring(is_large)
+  larva = season.broods[5][0]
+  (size, raggedness) = (larva.disguise.size, larva.disguise.raggedness)
+  expect if is_large { min(size, raggedness) > 70 } else { max(size, raggedness) < 15 }
+
+  tab = helpers.open_report(season)
+  tab.click("Generation 6, larva 1")
+  canvas = css(".close-up canvas")
+  scale = tab.bounding_box(canvas).width / 48.0
+  lens = Lens { tab, canvas, scale, center: Point { x: 24.0, y: 24.0 } }
+  figure = figure_of(larva)
+  for tip in tips_of(figure) { expect is_amber(lens.at(tip)) }
+
+  // The scrap is solid up to its edge. Just beyond that, there's no more than its shadow.
+  var clear_points = 0
+  for step, point in edge_of(figure) {
+    if step % 4 != 2 { continue }
+    expect lens.at(between(Point { x: 0.0, y: 0.0 }, point, 0.9)).a == 255
+    beyond = Point.at_angle(point.y.atan2(point.x), length(point) + 2.0)
+    if is_clear_of_insect(figure, beyond) {
+      expect lens.at(beyond).a < 128
+      clear_points += 1
+    }
+  }
+
+  expect clear_points >= 4
+
+  // Nothing comes up to the rim, so the clip has cut nothing off.
+  for step in 0..120 {
+    expect lens.at(Point.at_angle(F64(step) / 120.0 * tau, 23.8)).a == 0
+  }
+}
+
+test "on the trunk, every limb shows, and nothing of a larva is beyond its reach" with test_tabs {
+  set_time_limit(2m)
+  tab = helpers.open_game()
+  helpers.start_hunt(tab)
+  canvas = css("#trunk")
+  scale = tab.bounding_box(canvas).width / 880.0
+  rim = List.filled_by(24, step => Point.at_angle(F64(step) / 24.0 * tau, 24.8))
+  for number, spot in helpers.first_spots {
+    lens = Lens { tab, canvas, scale, center: Point { x: F64(spot.x), y: F64(spot.y) } }
+    tips = tips_of(figure_of(helpers.founders[number]))
+    (tips_before, rim_before) = (tips.map(tip => lens.at(tip)), rim.map(point => lens.at(point)))
+    helpers.peck(tab, spot)
+    for i, tip in tips { expect lens.at(tip) != tips_before[i] }
+    expect rim.map(point => lens.at(point)) == rim_before
   }
 }
