@@ -2,7 +2,7 @@
 import router
 import ./rules/hunt { Hunt, Outcome, time_limit }
 import ./rules/layout { Frame, Spot }
-import ./rules/season { Record, Round, Scene, Season, Setup }
+import ./rules/season { Record, Round, Scene, Season, Setup, rematch }
 import ./rules/trunk { Wood }
 import ./saved
 import ./sound
@@ -21,6 +21,25 @@ pub var hunt = Hunt(@scene.layout)
 // The last few pecks, whose marks may still be fading.
 pub var pecks: List<Peck> = []
 const most_pecks_shown = 6
+
+// The rules are proved of a hunt, a scene and a season. These say that the page holds three that
+// belong together, so that the times it records are those of the larvae that it showed.
+tested claim @hunt.layout == @scene.layout
+
+tested claim if @phase is :hunting | :paused | :over | :review {
+  @scene.brood == @season.broods[if @round == rematch { 0 } else { @round }]
+    and @scene.trunk.wood == @season.setup.wood
+}
+
+tested claim if @phase is :hunting | :paused {
+  @season.next_round() == @round and not @hunt.is_over()
+}
+
+tested claim if @phase is :over | :review {
+  @hunt.is_over()
+    and @season.records.size == @round + 1
+    and @season.records[@round] == Record.of(@hunt)
+}
 
 // A link can name a tree, so that two people can breed from the same founders.
 fn first_setup() -> Setup {

@@ -1,4 +1,4 @@
-import test_tabs { css, wait }
+import test_tabs { css, open_blank_tab, wait }
 import ./helpers { bare_bark, color_at, first_spots, open_game, start_hunt, time_left }
 
 with test_tabs
@@ -88,7 +88,11 @@ test "going to another tab pauses the hunt" {
 
 test "the whole trunk is in the window during a hunt, however the window changes" {
   set_time_limit(2m)
-  tab = open_game()
+  (first_width, ratio, narrowest) = each((1280, 880.0 / 780.0, 300.0), (400, 560.0 / 860.0, 200.0))
+  tab = open_blank_tab()
+  tab.resize(first_width, 800)
+  tab.visit("/?tree=7")
+  tab.set_frame_rate(10)
   start_hunt(tab)
   for (width, height) in [
     (1280, 800), (1920, 700), (390, 700), (844, 390), (320, 480), (700, 700),
@@ -97,7 +101,7 @@ test "the whole trunk is in the window during a hunt, however the window changes
     box = tab.bounding_box(css("#trunk"))
     expect box.x >= 0.0 and box.x + box.width <= F64(width) + 0.5
     expect box.y >= 0.0 and box.y + box.height <= F64(height) + 0.5
-    expect (box.width / box.height).is_near(880.0 / 780.0, 0.01) and box.width > 300.0
+    expect (box.width / box.height).is_near(ratio, 0.01) and box.width > narrowest
     expect not box.overlaps(tab.bounding_box(css(".hud")))
   }
 }
@@ -110,4 +114,41 @@ test "a double click on Keep hunting isn't a wrong peck" {
   tab.double_click("Keep hunting")
   wait(1s)
   expect tab.is_visible(css("#trunk")) and tab.texts(css(".tally")) == ["0 of 12 caught"]
+}
+
+test "a hunt never starts or goes on in a tab that's out of sight" {
+  set_time_limit(2m)
+  tab = open_game()
+  tab.click("Start hunting")
+  wait(500ms)
+  expect not tab.is_visible(css("#trunk"))
+  tab.hide()
+  wait(1m)
+  tab.show()
+  wait(1s)
+  expect tab.is_visible("Paused") and time_left(tab) == "30.0 s"
+
+  // The tab is left again during the short wait before the clock would start.
+  tab.click("Keep hunting")
+  tab.hide()
+  wait(1m)
+  tab.show()
+  wait(1s)
+  expect tab.is_visible("Paused") and time_left(tab) == "30.0 s"
+}
+
+test "a wrong peck that uses up the clock ends the hunt, which is recorded once" {
+  set_time_limit(2m)
+  tab = open_game()
+  start_hunt(tab)
+  helpers.peck(tab, first_spots[3])
+
+  // The clock's own task is running too, and would also end the hunt.
+  for _ in 0..7 { helpers.peck(tab, bare_bark) }
+  helpers.peck(tab, first_spots[4])
+  expect tab.is_visible("1 of 12 caught") and tab.is_visible("5 wrong, −30 s")
+  wait(2s)
+  expect tab.is_visible("The brood lasted 27.5 s on average, and you made 5 wrong pecks.")
+  tab.reload()
+  expect tab.is_visible("Continue: Generation 2")
 }

@@ -1,4 +1,5 @@
-import test_tabs { css, open_blank_tab }
+import json
+import test_tabs { css, open_blank_tab, open_tab, wait }
 import ./helpers { catch_only, first_spots, open_game, setup, start_hunt }
 import ./rules/hunt { Time }
 
@@ -31,4 +32,25 @@ test "a damaged diary is ignored" {
   expect tab.texts(css(".panel > button")) == ["Start hunting"]
   tab.store(:local, "season", "\{\"wood\":\"oak\",\"seed\":7,\"records\":[{record}]}")
   expect tab.texts(css(".panel > button")) == ["Start hunting", "Continue: Generation 2"]
+}
+
+test "two tabs that hunt at once keep to their own seasons, and the later one is saved whole" {
+  set_time_limit(2m)
+  (oak, pine) = (open_game(), open_tab("/?wood=pine&tree=42"))
+  pine.set_frame_rate(10)
+  start_hunt(oak)
+  start_hunt(pine)
+  helpers.peck(oak, first_spots[0])
+  for (tab, expected) in [(oak, (Wood.oak, 7, 11)), (pine, (Wood.pine, 42, 12))] {
+    tab.click("Give up")
+    kept = json.decode<Diary>(tab.stored(:local, "season") else "")
+    expect kept.records.size == 1
+    expect (kept.wood, Int(kept.seed), Int(kept.records[0].missed_count())) == expected
+  }
+
+  wait(1s)
+  start_hunt(oak, "Hunt their young")
+  oak.click("Give up")
+  kept = json.decode<Diary>(pine.stored(:local, "season") else "")
+  expect kept.seed == 7 and kept.records.map(record => record.missed_count()) == [11, 12]
 }
