@@ -83,3 +83,70 @@ test "clicking at random catches under one larva a hunt, and a slow look catches
 
   expect lucky_catches < 200
 }
+
+fn season_of(setup: Setup, hunts: [[Time; 12]], wrong_pecks: Size = 0) -> Season {
+  var season = Season(setup)
+  for survival in hunts {
+    season.add(Record { survival: survival.list(), wrong_pecks })
+  }
+
+  season
+}
+
+test "each round has a new stretch of trunk, and each larva rests where it likes to" (
+  setup: Setup,
+  hunts: [[Time; 12]; 6],
+) {
+  season = season_of(setup, hunts)
+  scenes = List.filled_by(rematch + 1, round => season.scene(Round(round)))
+  for round, scene in scenes {
+    expect scene.trunk.wood == setup.wood
+    expect scenes[..round].all(earlier => earlier.trunk.patches != scene.trunk.patches)
+    expect scene.layout.spots.map(spot => scene.trunk.place_at(F64(spot.x), F64(spot.y)))
+      == scene.brood.map(larva => larva.disguise.place)
+  }
+}
+
+test "the larvae follow from the seed and the times, whatever the wood, frame or wrong pecks" (
+  setup: Setup,
+  other: Setup,
+  hunts: [[Time; 12]; 6],
+  wrong_pecks: u8,
+) {
+  elsewhere = season_of(Setup { ..other, seed: setup.seed }, hunts, wrong_pecks: wrong_pecks)
+  expect elsewhere.broods == season_of(setup, hunts).broods
+}
+
+// These values were recorded from the game. A link or a saved season holds only a seed and times,
+// so if they change, then so do the larvae of every link that's been sent and every season that's
+// kept.
+test "a seed still gives the founders and the young that it always has" {
+  season = season_against(42, it => it.size * 100)
+  expect season.broods[0].map(larva => larva.disguise.hue)
+    == [48, 95, 25, 65, 36, 79, 5, 14, 22, 85, 53, 70]
+  expect season.broods[0][0] == Larva {
+    disguise: Disguise {
+      size: 47,
+      raggedness: 28,
+      hue: 48,
+      vividness: 83,
+      lightness: 74,
+      place: :moss,
+    },
+    parent: none,
+    quirk: 1104561676,
+  }
+
+  expect season.broods[5][11] == Larva {
+    disguise: Disguise {
+      size: 93,
+      raggedness: 49,
+      hue: 87,
+      vividness: 100,
+      lightness: 0,
+      place: :crack,
+    },
+    parent: 7,
+    quirk: 1624568034,
+  }
+}
