@@ -60,6 +60,6 @@ pub view Title() {
   <p class="muted rules">
     "{generations} generations of {brood_size} larvae, {time_limit / 1000} seconds a hunt."
     <br/>
-    "A wrong peck costs {wrong_peck_step / 1000} seconds, and each one after it costs more."
+    "Wrong pecks cost {wrong_peck_step / 1000} seconds, then more and more."
   </p>
 }
