@@ -78,6 +78,7 @@ pub fn Hunt.peck(edit self, point: Spot) -> Outcome {
   claim identical(@layout, before.layout)
 
   // A peck takes the larva that's hiding under it, and no other, and records the time.
+  claim if result is :caught(larva) { 0 <= larva < brood_size }
   claim every larva, spot in @layout.spots {
     is_taken = not before.is_over() and before.is_hiding(larva) and spot.reaches(point)
     (result == :caught(larva)) == is_taken
