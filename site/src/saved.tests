@@ -22,6 +22,21 @@ test "after a reload, the season goes on with the young of the same parents" {
   expect tab.texts(css(".tally")) == ["4 of 12 caught"]
 }
 
+test "a reload doesn't give back the larvae that were found, in the same places" {
+  set_time_limit(2m)
+  tab = open_game()
+  start_hunt(tab)
+  for spot in first_spots[..4] { helpers.peck(tab, spot) }
+  helpers.peck(tab, helpers.bare_bark)
+  expect tab.texts(css(".tally strong")) == ["4 of 12 caught"]
+
+  tab.reload()
+  tab.set_frame_rate(10)
+  start_hunt(tab)
+  for spot in first_spots[..4] { helpers.peck(tab, spot) }
+  expect tab.texts(css(".tally strong")) == ["0 of 12 caught"]
+}
+
 test "a damaged diary is ignored" {
   set_time_limit(2m)
   record = `{"survival":[1,2,3,4,5,6,7,8,9,10,11,12],"wrong_pecks":0}`
