@@ -1,7 +1,8 @@
 import json
-import test_tabs { css, open_blank_tab, open_tab, wait }
+import test_tabs { BrowserTab, TestColor, css, open_blank_tab, open_tab, wait }
 import ./helpers { catch_only, first_spots, open_game, setup, start_hunt }
 import ./rules/hunt { Time }
+import ./rules/layout { Spot }
 
 with test_tabs
 
@@ -35,6 +36,38 @@ test "a reload doesn't give back the larvae that were found, in the same places"
   start_hunt(tab)
   for spot in first_spots[..4] { helpers.peck(tab, spot) }
   expect tab.texts(css(".tally strong")) == ["0 of 12 caught"]
+}
+
+// Starts a hunt, and adds its bark to those that have been seen. No larva reaches the top edge.
+fn expect_new_stretch(tab: BrowserTab, button: Str, edit seen: List<List<TestColor>>) {
+  tab.set_frame_rate(10)
+  start_hunt(tab, button)
+  bark = List.filled_by(4, i => helpers.color_at(tab, Spot { x: 200 + 150 * i, y: 14 }))
+  expect not seen.has(bark)
+  seen.push(bark)
+}
+
+test "however a hunt is reached, it's on a stretch of trunk that this browser hasn't shown" {
+  set_time_limit(4m)
+  (hunted, button) =
+    each((0, "Start hunting"), (3, "Continue: Generation 4"), (6, "Continue: Rematch"))
+  kept = Diary { seed: setup.seed, records: helpers.steady_season().records[..hunted] }
+  tab = open_blank_tab()
+  tab.store(:local, "season", json.encode(kept))
+  tab.visit("/?tree=7")
+
+  // The hunt is begun, begun again after a reload, and begun in a second tab.
+  var seen = List<List<TestColor>>()
+  expect_new_stretch(tab, button, edit seen)
+  tab.reload()
+  expect_new_stretch(tab, button, edit seen)
+  other = open_tab("/?tree=7")
+  expect_new_stretch(other, button, edit seen)
+
+  // Then it's finished, and the same link is played from the start.
+  other.click("Give up")
+  other.reload()
+  expect_new_stretch(other, "Start hunting", edit seen)
 }
 
 test "a damaged diary is ignored" {
