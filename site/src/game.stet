@@ -72,12 +72,13 @@ fn show(take next: Scene) {
 
 // The window may have been turned since the page opened, so the frame is chosen again.
 pub fn begin() {
-  @season = Season(Setup { ..@season.setup, frame: frame_for_window() })
+  @season =
+    Season(Setup { ..@season.setup, frame: frame_for_window(), outing: saved.next_outing() })
   go_on()
 }
 
 pub fn continue_saved() {
-  @season = saved.diary.season(frame_for_window())
+  @season = saved.diary.season(frame_for_window(), saved.next_outing())
   go_on()
 }
 

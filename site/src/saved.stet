@@ -17,8 +17,13 @@ pub fn keep(season: Season) {
   @slot.set(Diary { wood: season.setup.wood, seed: season.setup.seed, records: season.records })
 }
 
-pub fn Diary.season(self, frame: Frame) -> Season {
-  var season = Season(Setup { wood: @wood, frame, seed: @seed })
+// All of a browser's tabs share this count, so that no reload, tab or link repeats a hunt.
+live outings = storage.slot("outings", u32(0), shows_notice: false)
+
+pub fn next_outing() -> u32 { @outings.change(count => replace(edit count, count +% 1)) }
+
+pub fn Diary.season(self, frame: Frame, outing: u32) -> Season {
+  var season = Season(Setup { wood: @wood, frame, seed: @seed, outing })
   for record in @records { season.add(record) }
   season
 }

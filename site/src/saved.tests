@@ -16,7 +16,7 @@ test "after a reload, the season goes on with the young of the same parents" {
   tab.set_frame_rate(10)
   start_hunt(tab, "Continue: Generation 2")
 
-  var season = Season(setup)
+  var season = Season(Setup { ..setup, outing: 1 })
   survival: List<Time> = List.filled_by(12, i => if i < 2 { 1000 * (i + 1) } else { 30_000 })
   season.add(Record { survival, wrong_pecks: 0 })
   for spot in season.scene(1).layout.spots[..4] { helpers.peck(tab, spot) }

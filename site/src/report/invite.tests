@@ -3,7 +3,7 @@ import ../helpers { first_spots, open_report, start_hunt, steady_season }
 
 with test_tabs
 
-test "the copied link gives a friend the same first hunt" {
+test "the copied link gives a friend who's new to the game the same first hunt" {
   set_time_limit(2m)
   tab = open_report(steady_season())
   tab.click("Copy link")

@@ -18,7 +18,10 @@ pub type Round = Int where 0 <= it <= rematch
 pub data Larva { disguise: Disguise, parent: Int?, quirk: u32 }
 pub type Brood = List<Larva> where it.size == brood_size
 
-pub data Setup { wood: Wood, frame: Frame, seed: u32 }
+// Each start from the first screen is another outing. That changes where the larvae are hunted, and
+// not which larvae they are.
+pub data Setup { wood: Wood, frame: Frame, seed: u32, outing: u32 = 0 }
+
 pub data Record { survival: Survival, wrong_pecks: Size }
 pub Record is Json
 
@@ -109,15 +112,15 @@ fn breed(elders: Brood, survival: Survival, edit rng: Rng) -> Brood {
 // All that there is to see in one round.
 pub data Scene { trunk: Trunk, brood: Brood, layout: Layout }
 
-// Each round is on a new stretch of the trunk. On a known one, whatever had changed would stand
-// out.
+// Each round of each outing is on a new stretch of the trunk. On a known one, whatever had changed
+// would stand out, and the larvae could be pecked from memory.
 pub fn Season.scene(self, round: Round) -> Scene {
   require round <= @records.size
   claim identical(result.brood, @broods[if round == rematch { 0 } else { round }])
   claim result.layout.frame == result.trunk.frame and result.trunk.frame == @setup.frame
 
   brood = @broods[round % generations]
-  var rng = @setup.chance(:scenery, round)
+  var rng = @setup.chance(:scenery, Int(@setup.outing) * (rematch + 1) + round)
   trunk = Trunk(@setup.wood, @setup.frame, u32.wrap(rng.next()))
   layout = trunk.settle(brood.map(larva => larva.disguise.place), edit rng)
   Scene { trunk, brood, layout }
@@ -126,6 +129,6 @@ pub fn Season.scene(self, round: Round) -> Scene {
 type Purpose = hatching | scenery
 
 // All chance comes from the seed, so the setup and the records are enough to rebuild a season.
-fn Setup.chance(self, purpose: Purpose, round: Round) -> Rng {
-  random.stream(@seed, round * Purpose.all.size + Int(purpose))
+fn Setup.chance(self, purpose: Purpose, turn: Int) -> Rng {
+  random.stream(@seed, turn * Purpose.all.size + Int(purpose))
 }

@@ -107,7 +107,23 @@ test "each round has a new stretch of trunk, and each larva rests where it likes
   }
 }
 
-test "the larvae follow from the seed and the times, whatever the wood, frame or wrong pecks" (
+test "a later outing repeats no stretch of trunk, and no layout" (
+  setup: Setup,
+  hunts: [[Time; 12]; 6],
+) {
+  (earlier, later) =
+    (season_of(setup, hunts), season_of(Setup { ..setup, outing: setup.outing +% 1 }, hunts))
+  seen = List.filled_by(rematch + 1, round => earlier.scene(Round(round)))
+  for round in 0..=rematch {
+    scene = later.scene(round)
+    for known in seen {
+      expect scene.trunk.patches != known.trunk.patches
+      expect scene.layout.spots.count(spot => known.layout.spots.has(spot)) < brood_size / 2
+    }
+  }
+}
+
+test "the larvae follow from the seed and the times, whatever the other setup or the wrong pecks" (
   setup: Setup,
   other: Setup,
   hunts: [[Time; 12]; 6],
