@@ -1,4 +1,4 @@
-import test_tabs { css, open_blank_tab, wait }
+import test_tabs { css, open_blank_tab, role, wait }
 import ./helpers {
   bare_bark, color_at, open_game, open_report, peck, setup, start_hunt, steady_season,
 }
@@ -53,6 +53,20 @@ test "on a phone the trunk is tall, a tap catches a larva, and no screen is too 
   tab.click("Give up")
   wait(1s)
   expect tab.is_visible("You missed 11.") and not tab.overflows_horizontally(css("html, .panel"))
+}
+
+test "the notice that a hunt wasn't saved doesn't cover the next hunt's larvae" {
+  set_time_limit(2m)
+  tab = open_game()
+  tab.resize(360, 640)
+  tab.set_storage_full(true)
+  start_hunt(tab)
+  tab.click("Give up")
+  wait(1s)
+  tab.press_in("Hunt their young", "enter")
+  wait(2s)
+  expect tab.is_enabled("Pause") and tab.has_text(role(:alert), "couldn't be saved")
+  expect not tab.bounding_box(role(:alert)).overlaps(tab.bounding_box(css("#trunk")))
 }
 
 test "the report fits a phone" {
