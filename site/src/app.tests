@@ -2,7 +2,7 @@ import test_tabs { css, open_blank_tab, role, wait }
 import ./helpers {
   bare_bark, color_at, open_game, open_report, peck, setup, start_hunt, steady_season,
 }
-import ./rules/layout { Spot }
+import ./rules/layout { Frame, Spot, margin }
 import ./rules/season { Season, Setup }
 
 with test_tabs
@@ -67,6 +67,32 @@ test "the notice that a hunt wasn't saved doesn't cover the next hunt's larvae" 
   wait(2s)
   expect tab.is_enabled("Pause") and tab.has_text(role(:alert), "couldn't be saved")
   expect not tab.bounding_box(role(:alert)).overlaps(tab.bounding_box(css("#trunk")))
+}
+
+test "wherever a larva can lie, nothing is over the trunk, in any window and with any notice" {
+  set_time_limit(4m)
+  (first_width, frame) = each((1280, Frame.wide), (400, Frame.tall))
+  tab = open_blank_tab()
+  tab.resize(first_width, 800)
+  tab.visit("/?tree=7")
+  tab.set_frame_rate(10)
+  tab.set_storage_full(true)
+  tab.click("Sound")
+  start_hunt(tab)
+  expect tab.is_visible(role(:alert))
+  for (width, height) in [(1280, 800), (844, 390), (700, 700), (320, 480)] {
+    tab.resize(width, height)
+    box = tab.bounding_box(css("#trunk"))
+    expect box.y >= 0.0 and box.y + box.height <= F64(height) + 0.5
+    scale = box.width / F64(frame.width)
+    for step in 0..25 {
+      x = margin + (frame.width - 2 * margin) * (step % 5) / 4
+      y = margin + (frame.height - 2 * margin) * (step / 5) / 4
+
+      // This fails if something else is at that point.
+      tab.point_at(css("#trunk"), F64(x) * scale, F64(y) * scale)
+    }
+  }
 }
 
 test "the report fits a phone" {
