@@ -133,6 +133,19 @@ button.large {
   flex: none;
 }
 
+.notices > * {
+  display: flex;
+  gap: 0.7rem;
+  align-items: center;
+  justify-content: space-between;
+  color: var(--wrong);
+  font-size: 0.85rem;
+}
+
+.notices button {
+  flex: none;
+}
+
 /* Upright, the panel goes above the trunk. During a hunt the two still fit the window. */
 @media (orientation: portrait) {
   .field {

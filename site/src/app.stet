@@ -1,3 +1,4 @@
+import notices { Notices }
 import widgets/shortcuts
 import ./game
 import ./report/report { Report }
@@ -42,6 +43,9 @@ view Page() {
 view Field() {
   <div class="field phase-{game.phase.name}">
     <section class="panel">
+      // Left to itself, a notice would lie at the foot of the window, over the larvae.
+      <Notices class="notices"/>
+      <Notices status class="notices"/>
       match game.phase {
         :title => <Title/>
         :review => <Review/>
