@@ -1,4 +1,4 @@
-import test_tabs { css, open_blank_tab, wait }
+import test_tabs { BrowserTab, css, open_blank_tab, wait }
 import ./helpers { bare_bark, color_at, first_spots, open_game, start_hunt, time_left }
 
 with test_tabs
@@ -135,6 +135,34 @@ test "a hunt never starts or goes on in a tab that's out of sight" {
   tab.show()
   wait(1s)
   expect tab.is_visible("Paused") and time_left(tab) == "30.0 s"
+}
+
+fn open_on_phone() -> BrowserTab {
+  tab = open_blank_tab()
+  tab.add_touch_screen()
+  tab.resize(360, 700)
+  tab.visit("/?tree=7")
+  tab.set_frame_rate(10)
+  tab
+}
+
+// In a test, a pinch's zoom lasts only while the fingers are down.
+fn zoom_in(tab: BrowserTab) {
+  tab.finger_down(css(".panel"), 40.0, 25.0)
+  tab.finger_down(css(".panel"), 140.0, 25.0, finger: 2)
+  tab.finger_move(css(".panel"), 340.0, 25.0, finger: 2)
+}
+
+test "after zooming in on the missed larvae, the next hunt waits with its clock stopped" {
+  set_time_limit(2m)
+  tab = open_on_phone()
+  start_hunt(tab)
+  tab.click("Give up")
+  wait(1s)
+  zoom_in(tab)
+  tab.press_in("Hunt their young", "enter")
+  wait(3s)
+  expect time_left(tab) == "30.0 s" and tab.is_visible("Paused")
 }
 
 test "a wrong peck that uses up the clock ends the hunt, which is recorded once" {
