@@ -165,6 +165,41 @@ test "after zooming in on the missed larvae, the next hunt waits with its clock 
   expect time_left(tab) == "30.0 s" and tab.is_visible("Paused")
 }
 
+type Stop = title | flying | hunting | paused | resuming
+
+fn go_to(tab: BrowserTab, stop: Stop) {
+  if stop == :flying { tab.click("Start hunting") }
+  if stop is :title | :flying { return }
+  start_hunt(tab)
+  if stop != :hunting { tab.press("p") }
+  if stop == :resuming { tab.press("p") }
+}
+
+test "whenever the page is zoomed in, the clock waits until the whole trunk is back on screen" {
+  set_time_limit(4m)
+  stop = each(Stop.title, Stop.flying, Stop.hunting, Stop.paused, Stop.resuming)
+  tab = open_on_phone()
+  go_to(tab, stop)
+  zoom_in(tab)
+  if stop == :title { tab.press_in("Start hunting", "enter") }
+  left = time_left(tab)
+  for _ in 0..2 {
+    wait(2s)
+    expect time_left(tab) == left and not tab.is_visible(css("#trunk"))
+    expect tab.has_text(css(".cover"), "Zoom out")
+    tab.press("p")
+  }
+
+  wait(1s)
+  tab.finger_up()
+  tab.finger_up(finger: 2)
+  wait(1s)
+  expect time_left(tab) == left and not tab.has_text(css(".cover"), "Zoom out")
+  start_hunt(tab, "Keep hunting")
+  wait(1s)
+  expect time_left(tab) != left and tab.texts(css(".tally")) == ["0 of 12 caught"]
+}
+
 test "a wrong peck that uses up the clock ends the hunt, which is recorded once" {
   set_time_limit(2m)
   tab = open_game()
