@@ -1,4 +1,5 @@
 // The state of the game, and all that can change it.
+import browser
 import router
 import ./rules/hunt { Hunt, Outcome, time_limit }
 import ./rules/layout { Frame, Spot }
@@ -21,6 +22,9 @@ pub var hunt = Hunt(@scene.layout)
 // The last few pecks, whose marks may still be fading.
 pub var pecks: List<Peck> = []
 const most_pecks_shown = 6
+
+// Whether a pinch has pushed part of the page off the screen.
+pub var is_zoomed = false
 
 // The rules are proved of a hunt, a scene and a season. These say that the page holds three that
 // belong together, so that the times it records are those of the larvae that it showed.
@@ -106,7 +110,7 @@ task fly {
   show(@season.scene(@round))
   _ = await Window.next_frame()
   await sleep(750ms)
-  @phase = if Window.is_visible() { :hunting } else { :paused }
+  @phase = if is_in_full_view() { :hunting } else { :paused }
 }
 
 // If the device stalls, no more than this is charged for it.
@@ -173,12 +177,25 @@ pub action resume() {
   skip if running
 
   await sleep(400ms)
-  if @phase == :paused and Window.is_visible() { @phase = :hunting }
+  if @phase == :paused and is_in_full_view() { @phase = :hunting }
 }
+
+// A hunt only runs while every larva can be seen.
+fn is_in_full_view() -> Bool { Window.is_visible() and not @is_zoomed }
 
 task pause_when_hidden {
   loop {
     await Window.wait_for(["visibilitychange"])
     if not Window.is_visible() { pause() }
+  }
+}
+
+task pause_when_zoomed {
+  on_screen = window.visual_viewport else return
+  loop {
+    // One of these widths is rounded, and the other isn't.
+    @is_zoomed = on_screen.width + 2.0 < F64(document.document_element.client_width)
+    if @is_zoomed { pause() }
+    _ = await on_screen.next_resize()
   }
 }

@@ -22,7 +22,11 @@ pub view Cover() {
       }
       :paused => {
         <h2>"Paused"</h2>
-        <p>"The trunk is hidden until the clock runs again."</p>
+        if game.is_zoomed {
+          <p>"Zoom out to go on, so that the whole trunk is on the screen."</p>
+        } else {
+          <p>"The trunk is hidden until the clock runs again."</p>
+        }
         <button class="primary large" autofocus on.click={game.resume()}>"Keep hunting"</button>
         <sound.Switch/>
       }
