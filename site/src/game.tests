@@ -19,6 +19,28 @@ test "the clock counts down, a catch is free, and wrong pecks cost two seconds a
   expect helpers.portrays(tab, ".crop", helpers.founders[5])
 }
 
+test "the clock keeps real time at any frame rate, but charges a stall only a quarter second" {
+  set_time_limit(2m)
+  (frames_a_second, charged) = each((50, 2.0), (25, 2.0), (5, 2.0), (1, 0.5))
+  tab = open_game()
+  start_hunt(tab)
+  tab.set_frame_rate(frames_a_second)
+
+  // A wait has some short frames of its own, so this compares two that differ by 2 seconds.
+  shorter = charge_for(tab, 2s)
+  expect (charge_for(tab, 4s) - shorter).is_near(charged, 0.01)
+}
+
+fn charge_for(tab: BrowserTab, time: Duration) -> F64 {
+  before = seconds_left(tab)
+  wait(time)
+  before - seconds_left(tab)
+}
+
+fn seconds_left(tab: BrowserTab) -> F64 {
+  time_left(tab).strip_suffix(" s")?.to_float() else panic("the clock shows no time")
+}
+
 test "practice pecks don't count in the first hunt" {
   set_time_limit(2m)
   tab = open_game()
