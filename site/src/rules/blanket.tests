@@ -83,3 +83,41 @@ test "blind pecking loses to a slow look, even when it knows where the whole bro
     expect blind_survival > careful_survival
   }
 }
+
+// This bird can't see the larvae either, but it knows exactly how they settle. `likely` has the
+// spots of many broods that it has imagined on this trunk, and it pecks where most of them lie.
+fn hunt_by_odds(layout: Layout, take likely: List<Spot>) -> Hunt {
+  var hunt = Hunt(layout)
+  while not hunt.is_over() {
+    point = likely[..min(likely.size, 100)].max_by(it => likely.count(spot => spot.reaches(it)))
+      else break
+    hunt.wait(200)
+    if hunt.peck(point) is :caught(larva) {
+      eaten = layout.spots[larva]
+      likely.retain(spot => (spot.x - eaten.x).abs() > 48 or (spot.y - eaten.y).abs() > 48)
+    }
+
+    likely.retain(spot => not spot.reaches(point))
+  }
+
+  hunt
+}
+
+// These are its best grounds. On them it does beat the careful bird's average survival, which is an
+// open question in README.md.
+test "even a blind bird that knows the odds of every spot catches fewer than a slow look" {
+  set_time_limit(4m)
+  (wood, place) = each((Wood.oak, Place.moss), (Wood.birch, Place.crack))
+  likings = List.filled(brood_size, place)
+  var catches = 0, rng = random.new(1)
+  for seed in 0..hunts / 5 {
+    trunk = Trunk(wood, :tall, u32(seed))
+    var likely = List<Spot>()
+    for _ in 0..60 { likely.extend(trunk.settle(likings, edit rng).spots) }
+    for _ in 0..5 {
+      catches += hunt_by_odds(trunk.settle(likings, edit rng), likely).caught_count()
+    }
+  }
+
+  expect catches < 6 * hunts
+}
