@@ -43,7 +43,8 @@ pub fn founder(number: Int, count: Int, edit rng: Rng) -> Disguise {
   }
 }
 
-// Chance alone decides how a child differs, so any trend comes from who gets to breed.
+// Chance alone decides how a child differs. So a trend comes from who gets to breed, apart from a
+// slight one away from the ends of a scale.
 pub fn Disguise.passed_on(self, edit rng: Rng) -> Disguise {
   claim result.resembles(self)
 
