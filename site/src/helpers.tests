@@ -71,11 +71,32 @@ pub fn steady_season(last_pace: Int = 2000, rematch_pace: Int = 500) -> Season {
   season
 }
 
-pub fn open_report(season: Season) -> BrowserTab {
-  diary = Diary { wood: season.setup.wood, seed: season.setup.seed, records: season.records }
+// The first hunts of the steady season.
+pub fn steady_diary(hunts: Int) -> Diary {
+  Diary { seed: setup.seed, records: steady_season().records[..hunts] }
+}
+
+pub fn open_with(diary: Diary, address: Str = "/?tree=7") -> BrowserTab {
   tab = open_blank_tab()
   tab.store(:local, "season", json.encode(diary))
-  tab.visit("/")
+  tab.visit(address)
+  tab.set_frame_rate(10)
+  tab
+}
+
+// What the browser really holds, whatever the page believes.
+pub fn kept(tab: BrowserTab) -> Diary { json.decode<Diary>(tab.stored(:local, "season") else "") }
+
+// Plays a hunt in which nothing is caught, as far as its review.
+pub fn give_up_on(tab: BrowserTab, button: Str) {
+  start_hunt(tab, button)
+  tab.click("Give up")
+  wait(1s)
+}
+
+pub fn open_report(season: Season) -> BrowserTab {
+  diary = Diary { wood: season.setup.wood, seed: season.setup.seed, records: season.records }
+  tab = open_with(diary, "/")
   tab.click("See your last family tree")
   tab
 }
