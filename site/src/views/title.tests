@@ -1,5 +1,8 @@
-import test_tabs { css, wait }
+import json
+import test_tabs { BrowserTab, css, open_blank_tab, wait }
 import ../helpers { give_up_on, kept, open_with, start_hunt, steady_diary }
+import ../rules/trunk { Wood }
+import ../saved { Diary }
 
 with test_tabs
 
@@ -33,4 +36,62 @@ test "a season that's to be replaced stays saved until the new one's first hunt 
   expect kept(tab).wood == :pine and kept(tab).seed == 42 and kept(tab).records.size == 1
   tab.reload()
   expect tab.is_visible("Continue: Generation 2")
+}
+
+// The ways to be on the first screen with a season saved. A frozen tab misses other tabs' saves.
+type Arrival = link | own_link | after_report | saved_meanwhile | saved_while_frozen
+
+fn arrive(arrival: Arrival, diary: Diary) -> BrowserTab {
+  match arrival {
+    :link => open_with(diary, friends_link)
+    :own_link => open_with(diary, "/?wood={diary.wood.name}&tree={diary.seed}")
+    :after_report => {
+      tab = open_with(diary)
+      tab.click("See your last family tree")
+      tab.click("Hunt on a new tree")
+      tab
+    }
+    :saved_meanwhile | :saved_while_frozen => {
+      tab = helpers.open_game()
+      tab.store(:local, "season", json.encode(diary), is_heard: arrival == :saved_meanwhile)
+      tab
+    }
+  }
+}
+
+test "however a season came to be saved, nothing but Replace it begins another" {
+  set_time_limit(4m)
+  (arrival, wood, hunts, name) = each(
+    (Arrival.link, Wood.birch, 1, "a birch season (next: Generation 2)"),
+    (Arrival.own_link, Wood.oak, 5, "an oak season (next: Generation 6)"),
+    (Arrival.after_report, Wood.pine, 7, "a finished pine season"),
+    (Arrival.saved_meanwhile, Wood.pine, 6, "a pine season (next: Rematch)"),
+    (Arrival.saved_while_frozen, Wood.birch, 7, "a finished birch season"),
+  )
+  diary = Diary { ..steady_diary(hunts), wood }
+  tab = arrive(arrival, diary)
+  outings = tab.stored(:local, "outings")
+  for key in ["enter", "space", "escape"] {
+    tab.click("Start hunting")
+    wait(2s)
+    expect tab.count(css(".hud")) == 0 and tab.has_text(css("dialog"), name)
+    tab.press(key)
+    wait(2s)
+    expect tab.count(css(".hud, dialog")) == 0 and tab.is_focused("Start hunting")
+    expect kept(tab) == diary and tab.stored(:local, "outings") == outings
+  }
+
+  tab.click("Start hunting")
+  tab.click("Replace it")
+  expect tab.texts(css("h1")) == ["Generation 1"] and kept(tab) == diary
+}
+
+test "with nothing saved, or a damaged save, nothing is asked and the first hunt is saved" {
+  set_time_limit(2m)
+  tab = open_blank_tab()
+  tab.store(:local, "season", each(none, some(`{"records":[oops]}`), some(`{"records":[]}`)))
+  tab.visit(friends_link)
+  tab.set_frame_rate(10)
+  give_up_on(tab, "Start hunting")
+  expect kept(tab).seed == 42 and kept(tab).records.size == 1
 }
