@@ -33,6 +33,10 @@ h1, h2, h3 {
   letter-spacing: -0.01em;
 }
 
+dialog h2 {
+  margin-bottom: 0.4rem;
+}
+
 .lead {
   font-size: 1.05rem;
 }

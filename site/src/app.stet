@@ -1,4 +1,5 @@
 import notices { Notices }
+import widgets/dialog
 import widgets/shortcuts
 import ./game
 import ./report/report { Report }
@@ -37,6 +38,7 @@ task show_top {
 view Page() {
   <main id="top" class="dark" on.keydown={run_shortcut(event)}>
     if game.phase == :report { <Report season={game.season}/> } else { <Field/> }
+    <dialog.ConfirmDialog/>
   </main>
 }
 

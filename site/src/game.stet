@@ -1,12 +1,14 @@
 // The state of the game, and all that can change it.
 import browser
 import router
+import widgets/dialog
 import ./rules/hunt { Hunt, Outcome, time_limit }
 import ./rules/layout { Frame, Spot }
 import ./rules/season { Record, Round, Scene, Season, Setup, rematch }
 import ./rules/trunk { Wood }
-import ./saved
+import ./saved { Diary }
 import ./sound
+import ./wording
 
 pub data Peck { key number: Int, point: Spot, outcome: Outcome }
 
@@ -74,11 +76,27 @@ fn show(take next: Scene) {
   @pecks = []
 }
 
-// The window may have been turned since the page opened, so the frame is chosen again.
-pub fn begin() {
+pub action begin() {
+  skip if running
+
+  kept = saved.newest()
+  if not kept.records.is_empty() and not await agrees_to_replace(kept) { return }
+
+  // The window may have been turned since the page opened, so the frame is chosen again.
   @season =
     Season(Setup { ..@season.setup, frame: frame_for_window(), outing: saved.next_outing() })
   go_on()
+}
+
+fn agrees_to_replace(kept: Diary) -> Bool {
+  await dialog.confirm(
+    "Replace your saved season?",
+    detail: "You have {wording.season_name(kept)}. "
+      + "If you replace it, it’s lost when the new season’s first hunt ends.",
+    accept: "Replace it",
+    decline: "Keep it",
+    is_destructive: true,
+  )
 }
 
 pub fn continue_saved() {

@@ -13,6 +13,12 @@ pub Diary is Json
 live slot = storage.slot("season", Diary {})
 pub live diary = @slot.value
 
+// A tab that was frozen has missed what the others saved, so `diary` may be out of date.
+pub fn newest() -> Diary {
+  @slot.read_again()
+  @diary
+}
+
 pub fn keep(season: Season) {
   @slot.set(Diary { wood: season.setup.wood, seed: season.setup.seed, records: season.records })
 }

@@ -67,7 +67,8 @@ test "however a hunt is reached, it's on a stretch of trunk that this browser ha
   // Then it's finished, and the same link is played from the start.
   other.click("Give up")
   other.reload()
-  expect_new_stretch(other, "Start hunting", edit seen)
+  other.click("Start hunting")
+  expect_new_stretch(other, "Replace it", edit seen)
 }
 
 test "a damaged diary is ignored" {

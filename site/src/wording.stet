@@ -1,7 +1,8 @@
-// How numbers, rounds and colors are put into words.
+// How numbers, rounds, seasons and colors are put into words.
 import ./rules/disguise { Disguise, Level }
 import ./rules/hunt { Time, time_limit }
 import ./rules/season { Round, rematch }
+import ./saved { Diary }
 
 pub fn tenths(count: Int) -> Text { "{count / 10}.{count % 10}" }
 
@@ -13,6 +14,12 @@ pub fn fate(time: Time) -> Text {
 
 pub fn round_name(round: Round) -> Text {
   if round == rematch { "Rematch" } else { "Generation {round + 1}" }
+}
+
+pub fn season_name(diary: Diary) -> Text {
+  next = Round.of(diary.records.size) else return "a finished {diary.wood.name} season"
+  article = if diary.wood == :oak { "an" } else { "a" }
+  "{article} {diary.wood.name} season (next: {round_name(next)})"
 }
 
 pub fn color(disguise: Disguise) -> Text {

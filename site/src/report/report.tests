@@ -29,6 +29,7 @@ test "a whole season, played by hand, ends with the rematch's verdict" {
   ]
 
   tab.click("Hunt on a new tree")
-  start_hunt(tab)
+  tab.click("Start hunting")
+  start_hunt(tab, "Replace it")
   expect tab.texts(css("h1")) == ["Generation 1"]
 }
