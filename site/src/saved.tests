@@ -1,6 +1,6 @@
 import json
 import test_tabs { BrowserTab, TestColor, css, open_blank_tab, open_tab, wait }
-import ./helpers { catch_only, first_spots, open_game, setup, start_hunt }
+import ./helpers { catch_only, first_spots, give_up_on, kept, open_game, setup, start_hunt }
 import ./rules/hunt { Time }
 import ./rules/layout { Spot }
 
@@ -51,10 +51,7 @@ test "however a hunt is reached, it's on a stretch of trunk that this browser ha
   set_time_limit(4m)
   (hunted, button) =
     each((0, "Start hunting"), (3, "Continue: Generation 4"), (6, "Continue: Rematch"))
-  kept = Diary { seed: setup.seed, records: helpers.steady_season().records[..hunted] }
-  tab = open_blank_tab()
-  tab.store(:local, "season", json.encode(kept))
-  tab.visit("/?tree=7")
+  tab = helpers.open_with(helpers.steady_diary(hunted))
 
   // The hunt is begun, begun again after a reload, and begun in a second tab.
   var seen = List<List<TestColor>>()
@@ -83,23 +80,58 @@ test "a damaged diary is ignored" {
   expect tab.texts(css(".panel > button")) == ["Start hunting", "Continue: Generation 2"]
 }
 
-test "two tabs that hunt at once keep to their own seasons, and the later one is saved whole" {
+fn warning(tab: BrowserTab) -> List<Text> { tab.texts(css(".unsaved p")) }
+
+fn warning_of(name: Str) -> List<Text> {
+  ["Another tab has saved {name}, so this one isn’t saved."]
+}
+
+test "an older tab leaves a season that another has finished, until it's told to save its own" {
+  set_time_limit(4m)
+  older = open_game()
+  give_up_on(older, "Start hunting")
+  newer = open_game()
+  buttons = ["Continue: Generation 2"] + List.filled(4, "Hunt their young") + ["Start the rematch"]
+  for button in buttons { give_up_on(newer, button) }
+  finished = kept(newer)
+  expect finished.records.size == 7
+
+  for _ in 0..2 {
+    give_up_on(older, "Hunt their young")
+    expect kept(older).records.size == 7 and kept(older) == finished
+    expect warning(older) == warning_of("a finished oak season")
+  }
+
+  older.click("Save this one instead")
+  expect kept(older).records.size == 3 and warning(older).is_empty()
+  give_up_on(older, "Hunt their young")
+  expect kept(older).records.size == 4 and warning(older).is_empty()
+}
+
+test "two tabs that hunt at once keep to their own seasons, and the first to finish stays saved" {
   set_time_limit(2m)
   (oak, pine) = (open_game(), open_tab("/?wood=pine&tree=42"))
   pine.set_frame_rate(10)
   start_hunt(oak)
   start_hunt(pine)
   helpers.peck(oak, first_spots[0])
-  for (tab, expected) in [(oak, (Wood.oak, 7, 11)), (pine, (Wood.pine, 42, 12))] {
+  for tab in [oak, pine] {
     tab.click("Give up")
-    kept = json.decode<Diary>(tab.stored(:local, "season") else "")
-    expect kept.records.size == 1
-    expect (kept.wood, Int(kept.seed), Int(kept.records[0].missed_count())) == expected
+    expect summary(kept(tab)) == "oak 7, missed 11"
   }
 
   wait(1s)
-  start_hunt(oak, "Hunt their young")
-  oak.click("Give up")
-  kept = json.decode<Diary>(pine.stored(:local, "season") else "")
-  expect kept.seed == 7 and kept.records.map(record => record.missed_count()) == [11, 12]
+  expect warning(pine) == warning_of("an oak season (next: Generation 2)")
+  expect pine.is_visible("Save this one instead") and warning(oak).is_empty()
+  give_up_on(oak, "Hunt their young")
+  expect summary(kept(pine)) == "oak 7, missed 11 12"
+
+  expect warning(pine) == warning_of("an oak season (next: Generation 3)")
+  pine.click("Save this one instead")
+  expect summary(kept(oak)) == "pine 42, missed 12"
+}
+
+fn summary(diary: Diary) -> Text {
+  missed = diary.records.map(record => "{record.missed_count()}").join(" ")
+  "{diary.wood.name} {diary.seed}, missed {missed}"
 }
