@@ -1,5 +1,6 @@
 import json
-import test_tabs { BrowserTab, TestColor, css, open_blank_tab, open_tab, wait }
+import random
+import test_tabs { BrowserTab, TestColor, css, open_blank_tab, open_tab, role, wait }
 import ./helpers { catch_only, first_spots, give_up_on, kept, open_game, setup, start_hunt }
 import ./rules/hunt { Time }
 import ./rules/layout { Spot }
@@ -134,4 +135,98 @@ test "two tabs that hunt at once keep to their own seasons, and the first to fin
 fn summary(diary: Diary) -> Text {
   missed = diary.records.map(record => "{record.missed_count()}").join(" ")
   "{diary.wood.name} {diary.seed}, missed {missed}"
+}
+
+// What can become of the save behind a tab's back.
+type Meddling = nothing | another_season | another_hunt | other_times | put_back | cleared | damaged
+
+fn meddle(meddling: Meddling, stored: Text?, own: Diary) -> Text? {
+  extra = Record { survival: List.filled(12, 5), wrong_pecks: 0 }
+  match meddling {
+    :nothing => stored
+    :another_season => json.encode(Diary { ..own, wood: :birch, records: [extra] })
+    :another_hunt => json.encode(Diary { ..own, records: own.records + [extra] })
+    :other_times =>
+      json.encode(Diary { ..own, records: List.filled(max(own.records.size, 1), extra) })
+    :put_back => json.encode(own)
+    :cleared => none
+    :damaged => "oops"
+  }
+}
+
+fn has_hunts(stored: Text?) -> Bool {
+  json.try_decode<Diary>(stored else "") is some(diary) and not diary.records.is_empty()
+}
+
+test "whatever happens to the save, a tab writes only over nothing or what it has a right to" {
+  set_time_limit(4m)
+  seed = each(0..4)
+  var rng = random.new(u32(seed)), meddlings = Meddling.all.list()
+  rng.shuffle(edit meddlings)
+
+  // `own` is the season that the tab last saved, continued or was told to replace.
+  (hunted, way_in) =
+    [(0, "Start hunting"), (1, "Continue: Generation 2"), (3, "Replace it")][seed % 3]
+  var own = helpers.steady_diary(hunted), button = way_in
+  tab = helpers.open_with(own)
+  if way_in == "Replace it" { tab.click("Start hunting") }
+  for round in (if hunted == 1 { 1 } else { 0 })..=rematch {
+    start_hunt(tab, button)
+    before = meddle(meddlings[round], tab.stored(:local, "season"), own)
+    tab.store(:local, "season", before, is_heard: rng.below(2) == 0)
+    is_anothers = has_hunts(before) and kept(tab) != own
+    is_full = rng.below(4) == 0
+    tab.set_storage_full(is_full)
+    tab.click("Give up")
+    wait(1s)
+    tab.set_storage_full(false)
+    expect tab.is_visible("Save this one instead") == is_anothers
+    if is_anothers or is_full { expect tab.stored(:local, "season") == before }
+
+    insists = is_anothers and rng.below(2) == 0
+    if insists { tab.click("Save this one instead") }
+    if insists or not (is_anothers or is_full) {
+      own = kept(tab)
+      expect own.wood == :oak and own.records.size == round + 1 and warning(tab).is_empty()
+      expect own.records[round].missed_count() == 12
+    }
+
+    button = if round + 1 == rematch { "Start the rematch" } else { "Hunt their young" }
+  }
+}
+
+test "a yes covers the season that was named, and not one that's saved while the question shows" {
+  set_time_limit(2m)
+  tab = helpers.open_with(helpers.steady_diary(2))
+  tab.click("Start hunting")
+  tab.store(:local, "season", json.encode(helpers.steady_diary(3)))
+  give_up_on(tab, "Replace it")
+  expect kept(tab) == helpers.steady_diary(3)
+  expect warning(tab) == warning_of("an oak season (next: Generation 4)")
+
+  tab.store(:local, "season", json.encode(helpers.steady_diary(4)), is_heard: false)
+  tab.click("Save this one instead")
+  expect kept(tab) == helpers.steady_diary(4)
+  expect warning(tab) == warning_of("an oak season (next: Generation 5)")
+}
+
+test "after a save has failed, a tab still sees what another saves, and can still replace it" {
+  set_time_limit(2m)
+  tab = open_game()
+  tab.set_storage_full(true)
+  give_up_on(tab, "Start hunting")
+  tab.set_storage_full(false)
+  tab.store(:local, "season", json.encode(helpers.steady_diary(7)))
+  give_up_on(tab, "Hunt their young")
+  expect kept(tab) == helpers.steady_diary(7)
+
+  // The offer stays until it has worked.
+  for is_full in [true, false] {
+    expect warning(tab) == warning_of("a finished oak season")
+    tab.set_storage_full(is_full)
+    tab.click("Save this one instead")
+    expect tab.is_visible(role(:alert)) == is_full
+  }
+
+  expect summary(kept(tab)) == "oak 7, missed 12 12" and warning(tab).is_empty()
 }
