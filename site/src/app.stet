@@ -3,10 +3,20 @@ import widgets/dialog
 import widgets/shortcuts
 import ./game
 import ./report/report { Report }
+import ./saved
+import ./sound
 import ./views/hud { Hud }
 import ./views/review { Review }
 import ./views/stage { Stage }
 import ./views/title { Title }
+
+// Nothing goes around `saved.keep`, which looks at what a save would replace.
+claim never uses Storage.set except [saved.keep, saved.next_outing, sound.Switch]
+
+// A new season gets to replace one that has hunts only if the player said so, of that very season.
+claim before saved.allow_replacing(seen) {
+  seen.records.is_empty() or game.agrees_to_replace(seen) returned true
+}
 
 type Shortcut = pause | resume
 

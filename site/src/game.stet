@@ -81,6 +81,7 @@ pub action begin() {
 
   kept = saved.newest()
   if not kept.records.is_empty() and not await agrees_to_replace(kept) { return }
+  saved.allow_replacing(kept)
 
   // The window may have been turned since the page opened, so the frame is chosen again.
   @season =
@@ -100,7 +101,7 @@ fn agrees_to_replace(kept: Diary) -> Bool {
 }
 
 pub fn continue_saved() {
-  @season = saved.diary.season(frame_for_window(), saved.next_outing())
+  @season = saved.take_up().season(frame_for_window(), saved.next_outing())
   go_on()
 }
 

@@ -1,4 +1,4 @@
-// What the browser keeps of the latest season. The larvae aren't kept, since they follow from this.
+// What the browser keeps of one season. The larvae aren't kept, since they follow from this.
 import json { Json }
 import storage
 import ./rules/layout { Frame }
@@ -10,17 +10,51 @@ pub data Diary { wood: Wood = :oak, seed: u32 = 0, records: List<Record> = [] }
 
 pub Diary is Json
 
-live slot = storage.slot("season", Diary {})
-pub live diary = @slot.value
+// A slot whose save has failed goes on giving the unsaved value, and stops hearing of other tabs.
+// So what's really saved is read through a slot that never writes.
+live reader = storage.slot("season", Diary {})
+live writer = storage.slot("season", Diary {})
+
+// If the save is damaged while the page is open, a slot goes on giving the last value that it read.
+pub live diary = if @reader.is_unreadable { Diary {} } else { @reader.value }
+
+// The season that this tab last saved, continued or was told to replace.
+var replaceable = Diary {}
+
+// Another tab's season, if that's what has kept this tab's from being saved.
+pub live rival: Diary? = if @is_shut_out and not @diary.records.is_empty() { @diary } else { none }
+var is_shut_out = false
 
 // A tab that was frozen has missed what the others saved, so `diary` may be out of date.
 pub fn newest() -> Diary {
-  @slot.read_again()
+  @reader.read_again()
+  @diary
+}
+
+pub fn allow_replacing(take seen: Diary) { @replaceable = seen }
+
+// Gives the saved season, for this tab to go on with.
+pub fn take_up() -> Diary {
+  @replaceable = @diary
   @diary
 }
 
 pub fn keep(season: Season) {
-  @slot.set(Diary { wood: season.setup.wood, seed: season.setup.seed, records: season.records })
+  found = newest()
+  @is_shut_out = not found.records.is_empty() and found != @replaceable
+  if @is_shut_out { return }
+
+  next = Diary { wood: season.setup.wood, seed: season.setup.seed, records: season.records }
+  @writer.set(next)
+  if not @writer.has_failed { @replaceable = next }
+}
+
+pub fn keep_instead_of(take seen: Diary, season: Season) {
+  @replaceable = seen
+  keep(season)
+
+  // If the save failed, the offer stays, since the last review has no later hunt to try again.
+  if @writer.has_failed { @is_shut_out = true }
 }
 
 // All of a browser's tabs share this count, so that no reload, tab or link repeats a hunt.

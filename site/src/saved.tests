@@ -79,6 +79,8 @@ test "a damaged diary is ignored" {
   expect tab.texts(css(".panel > button")) == ["Start hunting"]
   tab.store(:local, "season", "\{\"wood\":\"oak\",\"seed\":7,\"records\":[{record}]}")
   expect tab.texts(css(".panel > button")) == ["Start hunting", "Continue: Generation 2"]
+  tab.store(:local, "season", "\{\"wood\":\"oak\",\"seed\":7,\"records\":[{records}]}")
+  expect tab.texts(css(".panel > button")) == ["Start hunting"]
 }
 
 fn warning(tab: BrowserTab) -> List<Text> { tab.texts(css(".unsaved p")) }

@@ -9,6 +9,14 @@ h2 {
   margin-top: -0.6rem;
 }
 
+.unsaved {
+  display: grid;
+  justify-items: start;
+  gap: 0.4rem;
+  color: var(--wrong);
+  font-size: 0.85rem;
+}
+
 .parents {
   display: grid;
   grid-template-columns: repeat(3, minmax(0, 6.5rem));
@@ -43,7 +51,7 @@ li strong {
 }
 
 /* The way on stays in sight, however many parents there are. */
-button {
+.primary {
   position: sticky;
   bottom: 0.5rem;
 }

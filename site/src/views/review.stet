@@ -2,6 +2,7 @@
 import ../game
 import ../rules/season { Record, generations, rematch }
 import ../rules/selection { fewest_parents }
+import ../saved
 import ../wording
 import ./portrait { Cameo }
 import ./progress { Progress }
@@ -20,6 +21,12 @@ pub view Review() {
     "The brood lasted {wording.seconds(@record.mean_survival())} on average, and you made "
     "{@record.wrong_pecks.with_noun("wrong peck", "wrong pecks")}."
   </p>
+  if saved.rival is some(rival) {
+    <div class="unsaved" role="status">
+      <p>"Another tab has saved {wording.season_name(rival)}, so this one isn’t saved."</p>
+      <button on.click={saved.keep_instead_of(rival, game.season)}>"Save this one instead"</button>
+    </div>
+  }
   if game.round + 1 < generations {
     <Parents record={@record}/>
   } else if game.round < rematch {
