@@ -39,6 +39,12 @@ pub fn peck(tab: BrowserTab, spot: Spot, frame: Frame = :wide) {
   tab.pointer_up()
 }
 
+pub fn tap(tab: BrowserTab, spot: Spot, frame: Frame) {
+  (x, y) = on_screen(tab, spot, frame)
+  tab.finger_down(css("#trunk"), x, y)
+  tab.finger_up()
+}
+
 pub fn color_at(tab: BrowserTab, spot: Spot) -> TestColor {
   (x, y) = on_screen(tab, spot, :wide)
   tab.color_at(css("#trunk"), x, y)

@@ -83,6 +83,70 @@ test "a damaged diary is ignored" {
   expect tab.texts(css(".panel > button")) == ["Start hunting"]
 }
 
+fn reload_at(tab: BrowserTab, width: Int, height: Int) {
+  tab.resize(width, height)
+  tab.reload()
+  tab.set_frame_rate(10)
+}
+
+fn trunk_ratio(tab: BrowserTab) -> F64 {
+  box = tab.bounding_box(css("#trunk"))
+  box.width / box.height
+}
+
+test "a season that began on the wide trunk has its rematch on it, even on an upright phone" {
+  set_time_limit(4m)
+  tab = open_blank_tab()
+  tab.add_touch_screen()
+  tab.visit("/?tree=7")
+  reload_at(tab, 760, 390)
+  for button in ["Start hunting"] + List.filled(5, "Hunt their young") { give_up_on(tab, button) }
+
+  reload_at(tab, 390, 760)
+  start_hunt(tab, "Continue: Rematch")
+  box = tab.bounding_box(css("#trunk"))
+  expect trunk_ratio(tab).is_near(880.0 / 780.0, 0.01)
+  expect box.x >= 0.0
+    and box.x + box.width <= 390.5
+    and box.y >= 0.0
+    and box.y + box.height <= 760.5
+
+  var season = Season(Setup { ..setup, outing: 1 })
+  for record in kept(tab).records { season.add(record) }
+  for spot in season.scene(rematch).layout.spots { helpers.tap(tab, spot, :wide) }
+  expect tab.texts(css(".tally")) == ["12 of 12 caught"]
+
+  wait(1s)
+  for button in ["See the family tree", "Hunt on a new tree", "Start hunting"] { tab.click(button) }
+  start_hunt(tab, "Replace it")
+  expect trunk_ratio(tab).is_near(560.0 / 860.0, 0.01)
+}
+
+test "a season that was saved without a shape takes the window's, and then keeps it" {
+  set_time_limit(2m)
+  times: List<Time> = [1, 2, 3, 4, 5, 6, 7, 8, 9, 10, 11, 30_000]
+  record = `{"survival":[1,2,3,4,5,6,7,8,9,10,11,30000],"wrong_pecks":1}`
+  tab = open_blank_tab()
+  tab.store(:local, "season", `{"wood":"oak","seed":7,"records":[` + "{record},{record},{record}]}")
+  tab.visit("/")
+  reload_at(tab, 390, 760)
+  start_hunt(tab, "Continue: Generation 4")
+
+  var season = Season(Setup { ..setup, frame: :tall })
+  for _ in 0..3 { season.add(Record { survival: times, wrong_pecks: 1 }) }
+  for spot in season.scene(3).layout.spots { helpers.peck(tab, spot, frame: :tall) }
+  expect tab.texts(css(".tally")) == ["12 of 12 caught"]
+  expect kept(tab).records.size == 4 and kept(tab).records[..3] == season.records
+  wait(1s)
+  for larva in 0..12 {
+    expect helpers.portrays(tab, ".parents li:nth-child({larva + 1})", season.broods[3][larva])
+  }
+
+  reload_at(tab, 1280, 800)
+  start_hunt(tab, "Continue: Generation 5")
+  expect trunk_ratio(tab).is_near(560.0 / 860.0, 0.01)
+}
+
 fn warning(tab: BrowserTab) -> List<Text> { tab.texts(css(".unsaved p")) }
 
 fn warning_of(name: Str) -> List<Text> {
