@@ -35,6 +35,7 @@ tested claim @hunt.layout == @scene.layout
 tested claim if @phase is :hunting | :paused | :over | :review {
   @scene.brood == @season.broods[if @round == rematch { 0 } else { @round }]
     and @scene.trunk.wood == @season.setup.wood
+    and @scene.trunk.frame == @season.setup.frame
 }
 
 tested claim if @phase is :hunting | :paused {

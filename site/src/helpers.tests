@@ -101,8 +101,7 @@ pub fn give_up_on(tab: BrowserTab, button: Str) {
 }
 
 pub fn open_report(season: Season) -> BrowserTab {
-  diary = Diary { wood: season.setup.wood, seed: season.setup.seed, records: season.records }
-  tab = open_with(diary, "/")
+  tab = open_with(Diary.of(season), "/")
   tab.click("See your last family tree")
   tab
 }

@@ -44,7 +44,7 @@ pub fn keep(season: Season) {
   @is_shut_out = not found.records.is_empty() and found != @replaceable
   if @is_shut_out { return }
 
-  next = Diary { wood: season.setup.wood, seed: season.setup.seed, records: season.records }
+  next = Diary.of(season)
   @writer.set(next)
   if not @writer.has_failed { @replaceable = next }
 }
@@ -62,8 +62,18 @@ live outings = storage.slot("outings", u32(0), shows_notice: false)
 
 pub fn next_outing() -> u32 { @outings.change(count => replace(edit count, count +% 1)) }
 
+pub fn Diary.of(season: Season) -> Diary {
+  Diary { wood: season.setup.wood, seed: season.setup.seed, records: season.records }
+}
+
 pub fn Diary.season(self, frame: Frame, outing: u32) -> Season {
   var season = Season(Setup { wood: @wood, frame, seed: @seed, outing })
   for record in @records { season.add(record) }
   season
+}
+
+// Whatever the window, a season comes back with all of its setup and hunts, on a new outing.
+pub proof fn a_season_comes_back_as_it_was(season: Season, window: Frame, outing: u32) {
+  claim Diary.of(season).season(window, outing).setup == Setup { ..season.setup, outing }
+  claim Diary.of(season).season(window, outing).records == season.records
 }
