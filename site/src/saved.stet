@@ -5,8 +5,13 @@ import ./rules/layout { Frame }
 import ./rules/season { Record, Season, Setup, rematch }
 import ./rules/trunk { Wood }
 
-pub data Diary { wood: Wood = :oak, seed: u32 = 0, records: List<Record> = [] }
-  where records.size <= rematch + 1
+// `frame` is none in a season that was saved before shapes were.
+pub data Diary {
+  wood: Wood = :oak,
+  frame: Frame? = none,
+  seed: u32 = 0,
+  records: List<Record> = [],
+} where records.size <= rematch + 1
 
 pub Diary is Json
 
@@ -63,11 +68,12 @@ live outings = storage.slot("outings", u32(0), shows_notice: false)
 pub fn next_outing() -> u32 { @outings.change(count => replace(edit count, count +% 1)) }
 
 pub fn Diary.of(season: Season) -> Diary {
-  Diary { wood: season.setup.wood, seed: season.setup.seed, records: season.records }
+  Setup { wood, frame, seed, .. } = season.setup
+  Diary { wood, frame, seed, records: season.records }
 }
 
-pub fn Diary.season(self, frame: Frame, outing: u32) -> Season {
-  var season = Season(Setup { wood: @wood, frame, seed: @seed, outing })
+pub fn Diary.season(self, window: Frame, outing: u32) -> Season {
+  var season = Season(Setup { wood: @wood, frame: @frame else window, seed: @seed, outing })
   for record in @records { season.add(record) }
   season
 }

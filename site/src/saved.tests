@@ -296,3 +296,9 @@ test "after a save has failed, a tab still sees what another saves, and can stil
 
   expect summary(kept(tab)) == "oak 7, missed 12 12" and warning(tab).is_empty()
 }
+
+test "a diary of any shape, or of none, reads back as it was written" {
+  frame = each(none, some(Frame.wide), some(Frame.tall))
+  written = Diary { ..helpers.steady_diary(7), frame }
+  expect json.decode<Diary>(json.encode(written)) == written
+}

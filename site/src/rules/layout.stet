@@ -1,4 +1,5 @@
 // Where the larvae lie on the trunk. Distances are in the picture's own units.
+import json { Json }
 
 pub const brood_size = 12
 
@@ -13,6 +14,8 @@ pub table Frame | width: Int | height: Int {
   wide          | 880        | 780
   tall          | 560        | 860
 }
+
+pub Frame is Json
 
 pub data Spot { x: Int, y: Int } where 0 <= x <= 1000 and 0 <= y <= 1000
 
