@@ -62,3 +62,37 @@ test "zoomed in on a corner, the hunt waits, and the whole message about it is o
   wait(1s)
   expect time_left(tab).starts_with("28.")
 }
+
+// Drags both fingers together, which moves the screen over the page without zooming.
+fn pan(tab: BrowserTab, from: (F64, F64), to: (F64, F64), by: F64) {
+  for finger, (x, y) in [from, to] {
+    field = tab.bounding_box(css(".field"))
+    tab.finger_move(css(".field"), x + by - field.x, y + by - field.y, finger: finger + 1)
+  }
+
+  wait(200ms)
+}
+
+test "wherever and however far you pinch, it costs nothing, and the message follows the screen" {
+  set_time_limit(4m)
+  (width, height) = each((390, 760), (760, 390), (320, 480))
+  tab = hunt_on_phone(width, height)
+  for step in 0..9 {
+    (column, row) = (step % 3, step / 3)
+    (x, y) = (F64(width) * [0.05, 0.5, 0.95][column], F64(height) * [0.03, 0.5, 0.9][row])
+    spread = [130.0, 190.0, 300.0][(column + row) % 3]
+    (across, down) =
+      (if column == 2 { -spread } else { spread }, if row == 2 { -spread } else { spread })
+    pinch(tab, ".field", x, y, across, down)
+    expect zoom(tab, width) > 1.1 and tab.texts(css(".tally")) == ["0 of 12 caught"]
+    expect_readable_message(tab, width, height)
+    before = tab.bounding_box(css(".field"))
+    pan(tab, (x, y), (x + across, y + down), if row == 2 { 25.0 } else { -8.0 })
+    expect tab.bounding_box(css(".field")) != before
+    expect_readable_message(tab, width, height)
+
+    let_go(tab)
+    expect tab.count(message()) == 0
+    start_hunt(tab, "Keep hunting")
+  }
+}
