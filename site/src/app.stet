@@ -5,6 +5,7 @@ import ./game
 import ./report/report { Report }
 import ./saved
 import ./sound
+import ./views/cover { ZoomNotice }
 import ./views/hud { Hud }
 import ./views/review { Review }
 import ./views/stage { Stage }
@@ -65,5 +66,6 @@ view Field() {
       }
     </section>
     <Stage/>
+    if game.phase == :paused and game.is_zoomed { <ZoomNotice/> }
   </div>
 }

@@ -208,7 +208,7 @@ test "whenever the page is zoomed in, the clock waits until the whole trunk is b
   for _ in 0..2 {
     wait(2s)
     expect time_left(tab) == left and not tab.is_visible(css("#trunk"))
-    expect tab.has_text(css(".cover"), "Zoom out")
+    expect tab.has_text(css(".field"), "Zoom out")
     tab.press("p")
   }
 
@@ -216,7 +216,7 @@ test "whenever the page is zoomed in, the clock waits until the whole trunk is b
   tab.finger_up()
   tab.finger_up(finger: 2)
   wait(1s)
-  expect time_left(tab) == left and not tab.has_text(css(".cover"), "Zoom out")
+  expect time_left(tab) == left and not tab.has_text(css(".field"), "Zoom out")
   start_hunt(tab, "Keep hunting")
   wait(1s)
   expect time_left(tab) != left and tab.texts(css(".tally")) == ["0 of 12 caught"]
@@ -236,4 +236,27 @@ test "a wrong peck that uses up the clock ends the hunt, which is recorded once"
   expect tab.is_visible("The brood lasted 27.5 s on average, and you made 5 wrong pecks.")
   tab.reload()
   expect tab.is_visible("Continue: Generation 2")
+}
+
+test "a finger pecks where it came down, even if it slips, and two taps that overlap both count" {
+  set_time_limit(2m)
+  tab = open_on_phone()
+  start_hunt(tab)
+  trunk = css("#trunk")
+  scale = tab.bounding_box(trunk).width / 560.0
+  points = Season(Setup { ..helpers.setup, frame: :tall })
+    .scene(0).layout.spots
+    .map(spot => (F64(spot.x) * scale, F64(spot.y) * scale))
+  tab.finger_down(trunk, points[0].0, points[0].1)
+  tab.finger_move(trunk, 5.0, 5.0)
+  tab.finger_up()
+  expect tab.texts(css(".tally")) == ["1 of 12 caught"]
+
+  for finger in 1..=2 {
+    tab.finger_down(trunk, points[finger].0, points[finger].1, finger: finger)
+  }
+
+  for finger in 1..=2 { tab.finger_up(finger: finger) }
+  helpers.tap(tab, bare_bark, :tall)
+  expect tab.is_visible("3 of 12 caught") and tab.is_visible("1 wrong, −2 s")
 }

@@ -24,6 +24,26 @@ h2 {
   background: rgb(12 18 11 / 0.88);
 }
 
+.zoomed {
+  position: fixed;
+  inset: 0;
+  overflow: hidden;
+  background: rgb(12 18 11 / 0.6);
+  pointer-events: none;
+}
+
+.zoomed p {
+  position: absolute;
+  width: min(20rem, 85%);
+  padding: 1.2rem;
+  border: 1px solid var(--missed);
+  border-radius: 14px;
+  background: #111a10;
+  font-size: 1.2rem;
+  text-align: center;
+  translate: -50% -50%;
+}
+
 .bird {
   color: var(--leaf);
   animation: bob 0.5s ease-in-out infinite alternate;

@@ -1,4 +1,5 @@
 // What's said in place of the trunk, or across it, when the clock isn't running.
+import browser
 import icons { Icon }
 import ../game
 import ../rules/layout { brood_size }
@@ -22,11 +23,7 @@ pub view Cover() {
       }
       :paused => {
         <h2>"Paused"</h2>
-        if game.is_zoomed {
-          <p>"Zoom out to go on, so that the whole trunk is on the screen."</p>
-        } else {
-          <p>"The trunk is hidden until the clock runs again."</p>
-        }
+        <p>"The trunk is hidden until the clock runs again."</p>
         <button class="primary large" autofocus on.click={game.resume()}>"Keep hunting"</button>
         <sound.Switch/>
       }
@@ -35,5 +32,34 @@ pub view Cover() {
       </h2>
       else => {}
     }
+  </div>
+}
+
+// A pinch enlarges even what's fixed to the window. So the message is moved to the middle of what's
+// on the screen, and shrunk by as much as the page is enlarged.
+pub view ZoomNotice() {
+  var x = 0.0
+  var y = 0.0
+  var zoom = 1.0
+
+  fn follow_screen() {
+    on_screen = window.visual_viewport else return
+    measure(on_screen)
+    on_screen.on_resize(_ => measure(on_screen))
+    on_screen.on_scroll(_ => measure(on_screen))
+  }
+
+  // At the page's edge, Chromium drops an offset's fraction at each layout and then restores it. To
+  // follow that would redraw without end.
+  fn measure(on_screen: VisualViewport) {
+    @x = on_screen.offset_left.floor() + on_screen.width / 2.0
+    @y = on_screen.offset_top.floor() + on_screen.height / 2.0
+    @zoom = on_screen.scale
+  }
+
+  <div class="zoomed" role="alert" on.mount={follow_screen()}>
+    <p style.left="{@x}px" style.top="{@y}px" style.scale={1.0 / @zoom}>
+      "Zoom out to go on, so that the whole trunk is on the screen."
+    </p>
   </div>
 }

@@ -15,9 +15,9 @@
   -webkit-user-select: none;
 }
 
-/* A pinch would push larvae off the screen. */
+/* A finger that slips still pecks, and doesn't scroll. A pinch zooms, which pauses the hunt. */
 .trunk.hunting canvas {
-  touch-action: none;
+  touch-action: pinch-zoom;
 }
 
 .trunk.hidden {

@@ -3,10 +3,14 @@ import browser
 import ../game
 import ../paint/backdrop { sharpness }
 import ../paint/picture
+import ../rules/layout { Spot }
 import ./aim
 import ./cover { Cover }
 import ./marks { Marks }
 import ./spotlights { Spotlights }
+
+// Where each finger came down. It pecks there only as it lifts, since it may be half of a pinch.
+var fingers = Map<Int, Spot>()
 
 pub view Stage() {
   live frame = game.scene.trunk.frame
@@ -30,7 +34,9 @@ pub view Stage() {
         on.keydown={aim.press(event)}
         on.keyup={aim.release(event)}
         on.blur={aim.release_all()}
-        on.pointerdown={peck_at(event)}
+        on.pointerdown={press(event)}
+        on.pointerup={if @fingers.swap_remove(event.id) is some(spot) { game.peck(spot) }}
+        on.pointercancel={_ = @fingers.swap_remove(event.id)}
         on.mount={await keep_painted(element)}
       ></canvas>
       if game.phase is :over | :review { <Spotlights/> } else { <aim.Ring/> }
@@ -50,10 +56,11 @@ fn keep_painted(canvas: HTMLCanvasElement) {
   }
 }
 
-fn peck_at(event: PointerEvent) {
+fn press(event: PointerEvent) {
   if event.button != 0 { return }
   frame = game.scene.trunk.frame
   scale = F64(frame.width) / event.width
   aim.put_away()
-  game.peck(frame.nearest_spot(event.x * scale, event.y * scale))
+  spot = frame.nearest_spot(event.x * scale, event.y * scale)
+  if event.touch { @fingers[event.id] = spot } else { game.peck(spot) }
 }
