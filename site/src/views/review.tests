@@ -1,5 +1,6 @@
-import test_tabs { css, wait }
+import test_tabs { BoundingBox, BrowserTab, css, wait }
 import ../helpers { catch_only, first_spots, open_game, start_hunt }
+import ../rules/season { Season, Setup }
 
 with test_tabs
 
@@ -45,4 +46,54 @@ test "a late Space doesn't skip the review, and a double click skips no generati
   wait(2s)
   expect tab.texts(css("h1")) == ["Generation 2"] and tab.is_visible("0 of 12 caught")
   expect tab.is_enabled("Pause")
+}
+
+fn parts(tab: BrowserTab) -> List<BoundingBox> {
+  tab.bounding_boxes(css("#trunk, .panel :is(h1, h2, p, li, button)"))
+}
+
+fn expect_no_overlap(tab: BrowserTab) {
+  boxes = parts(tab)
+  for i, box in boxes { expect not boxes[..i].any(other => other.overlaps(box)) }
+}
+
+fn fits(box: BoundingBox, width: Int, height: Int) -> Bool {
+  box.x >= 0.0
+    and box.y >= 0.0
+    and box.x + box.width <= F64(width) + 0.5
+    and box.y + box.height <= F64(height) + 0.5
+}
+
+// Scrolls to the end, and expects each part to be on the screen, whole, at some point.
+fn expect_all_reachable(tab: BrowserTab, width: Int, height: Int) {
+  var unseen = List.filled_by(parts(tab).size, i => i)
+  tab.scroll_by(css(".panel"), 0.0, -2000.0)
+  for _ in 0..12 {
+    expect_no_overlap(tab)
+    boxes = parts(tab)
+    unseen.retain(i => not fits(boxes[i], width, height))
+    if unseen.is_empty() { return }
+    tab.scroll_by(css(".panel"), 0.0, 100.0)
+  }
+
+  expect unseen == []
+}
+
+test "on a phone, the trunk, three parents and the button all show at once, and twelve by scrolling" {
+  set_time_limit(2m)
+  tab = open_game()
+  tab.resize(390, 760)
+  start_hunt(tab)
+  spots = Season(Setup { ..helpers.setup, frame: :tall }).scene(0).layout.spots
+  catch_only(tab, spots, List.filled_by(10, i => i), 200ms, frame: :tall)
+  expect tab.is_visible("The 3 that lasted longest become parents.")
+  expect tab.texts(css(".parents small")) == List.filled(3, "4 young")
+  expect tab.count(css("circle.missed")) == 2 and tab.count(css(".parents canvas")) == 3
+  expect_no_overlap(tab)
+  expect tab.is_visible("Hunt their young") and parts(tab).all(box => fits(box, 390, 760))
+  expect tab.bounding_box(css("#trunk")).height > 380.0
+
+  helpers.give_up_on(tab, "Hunt their young")
+  expect tab.count(css(".parents li")) == 12
+  expect_all_reachable(tab, 390, 760)
 }
