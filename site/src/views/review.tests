@@ -1,3 +1,4 @@
+import json
 import test_tabs { BoundingBox, BrowserTab, css, wait }
 import ../helpers { catch_only, first_spots, open_game, start_hunt }
 import ../rules/season { Season, Setup }
@@ -96,4 +97,33 @@ test "on a phone, the trunk, three parents and the button all show at once, and 
   helpers.give_up_on(tab, "Hunt their young")
   expect tab.count(css(".parents li")) == 12
   expect_all_reachable(tab, 390, 760)
+}
+
+test "in any review and any window, nothing lies over anything else, and all of it can be seen" {
+  set_time_limit(4m)
+  (hunted, button, catches, is_unsaved) = each(
+    (0, "Start hunting", 10, true),
+    (0, "Start hunting", 6, false),
+    (2, "Continue: Generation 3", 0, true),
+    (5, "Continue: Generation 6", 0, false),
+    (6, "Continue: Rematch", 0, true),
+  )
+  tab = helpers.open_with(helpers.steady_diary(hunted))
+  start_hunt(tab, button)
+  if is_unsaved {
+    tab.store(:local, "season", json.encode(helpers.steady_diary(4)))
+  }
+
+  catch_only(tab, first_spots, List.filled_by(catches, i => i), 200ms)
+  expect tab.is_visible("Save this one instead") == is_unsaved
+  for (width, height) in [
+    (390, 760), (320, 480), (760, 390), (700, 700), (800, 1100), (1280, 800),
+  ] {
+    tab.resize(width, height)
+    expect_all_reachable(tab, width, height)
+    expect not tab.overflows_horizontally(css("html, .panel"))
+  }
+
+  tab.resize(390, 760)
+  if catches == 10 { expect parts(tab).all(box => fits(box, 390, 760)) }
 }
