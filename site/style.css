@@ -168,16 +168,20 @@ button.large {
     height: auto;
   }
 
+  /* The trunk has what the review leaves. If that's too little, the page scrolls. */
   .phase-review {
-    grid-template-rows: min(68dvh, 154vw) auto;
+    grid-template-rows: minmax(36dvh, 1fr) auto;
     height: auto;
+    min-height: 100dvh;
   }
 
   .phase-review .panel {
     order: 1;
+    gap: 0.65rem;
+    padding-block: 0.75rem;
   }
 
-  :is(.phase-title, .phase-review) .panel {
+  .phase-title .panel {
     padding-block: 1.25rem;
   }
 }

@@ -27,7 +27,8 @@ h2 {
 }
 
 .parents.many {
-  grid-template-columns: repeat(4, minmax(0, 4.2rem));
+  grid-template-columns: repeat(auto-fill, minmax(3.2rem, 1fr));
+  max-width: 19.5rem;
   font-size: 0.85rem;
 }
 
@@ -50,8 +51,20 @@ li strong {
   color: var(--missed);
 }
 
-/* The way on stays in sight, however many parents there are. */
-.primary {
-  position: sticky;
-  bottom: 0.5rem;
+/* Upright, the review shares the window's height with the trunk, so it takes as little as it can. */
+@media (orientation: portrait) {
+  h2 {
+    font-size: 1.4rem;
+  }
+
+  .parents {
+    grid-template-columns: repeat(3, minmax(0, 4.2rem));
+    font-size: 0.85rem;
+  }
+
+  .parents:has(li:nth-child(4)) {
+    grid-template-columns: repeat(auto-fill, minmax(3.2rem, 1fr));
+    gap: 0.4rem;
+    max-width: none;
+  }
 }

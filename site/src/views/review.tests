@@ -121,7 +121,7 @@ test "in any review and any window, nothing lies over anything else, and all of 
   ] {
     tab.resize(width, height)
     expect_all_reachable(tab, width, height)
-    expect not tab.overflows_horizontally(css("html, .panel"))
+    expect not tab.overflows_horizontally(css("html, .panel, .parents li"))
   }
 
   tab.resize(390, 760)
