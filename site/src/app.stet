@@ -16,8 +16,13 @@ claim never uses Storage.set except [saved.keep, saved.next_outing, sound.Switch
 
 // A new season gets to replace one that has hunts only if the player said so, of that very season.
 claim before saved.allow_replacing(seen) {
-  seen.records.is_empty() or game.agrees_to_replace(seen) returned true
+  seen.records.is_empty()
+    or (game.agrees_to_replace(seen) returned true and dialog.confirm returned true)
 }
+
+// The other two ways to get that right are each kept to their own button.
+claim never uses saved.take_up except [game.continue_saved]
+claim never uses saved.keep_instead_of except [Review]
 
 type Shortcut = pause | resume
 

@@ -55,7 +55,13 @@ pub const bare_bark = Spot { x: 20, y: 20 }
 
 // Pecks these larvae, one each `pace`, gives up on any others, and waits for the review. The clock
 // has run for a tenth of a second already.
-pub fn catch_only(tab: BrowserTab, spots: [Spot], larvae: [Int], pace: Duration, frame: Frame = :wide) {
+pub fn catch_only(
+  tab: BrowserTab,
+  spots: [Spot],
+  larvae: [Int],
+  pace: Duration,
+  frame: Frame = :wide,
+) {
   for turn, larva in larvae {
     wait(if turn == 0 { pace - 100ms } else { pace })
     peck(tab, spots[larva], frame: frame)
