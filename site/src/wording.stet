@@ -23,13 +23,8 @@ pub fn season_name(diary: Diary) -> Text {
 }
 
 pub fn color(disguise: Disguise) -> Text {
-  shade = if disguise.lightness < 30 {
-    "dark "
-  } else if disguise.lightness > 70 {
-    "pale "
-  } else {
-    ""
-  }
+  is_pale = disguise.lightness > 70
+  shade = if disguise.lightness < 30 { "dark " } else if is_pale { "pale " } else { "" }
 
   if disguise.vividness < 8 { return "{shade}gray" }
   strength = if disguise.vividness < 35 {
@@ -40,15 +35,17 @@ pub fn color(disguise: Disguise) -> Text {
     ""
   }
 
-  "{shade}{strength}{hue_name(disguise.hue)}"
+  "{shade}{strength}{hue_name(disguise.hue, is_pale)}"
 }
 
-table hue_name(hue: Level) -> Str {
-  0..=7   => "rust"
-  8..=20  => "brown"
-  21..=36 => "olive"
-  37..=79 => "green"
-  else    => "teal"
+table hue_name(hue: Level, is_pale: Bool) -> Str {
+  0..=7   | true  => "pink"
+  0..=7   | false => "rust"
+  8..=20  | true  => "peach"
+  8..=20  | false => "brown"
+  21..=36 | _     => "olive"
+  37..=79 | _     => "green"
+  _       | _     => "teal"
 }
 
 const plain = Disguise {
@@ -63,6 +60,13 @@ const plain = Disguise {
 expect color(plain) == "green"
 expect color(Disguise { ..plain, hue: 12, vividness: 20, lightness: 10 }) == "dark dull brown"
 expect color(Disguise { ..plain, vividness: 3, lightness: 90 }) == "pale gray"
+expect color(Disguise { ..plain, hue: 7, lightness: 70 }) == "rust"
+expect color(Disguise { ..plain, hue: 7, lightness: 71 }) == "pale pink"
+expect color(Disguise { ..plain, hue: 8, lightness: 70 }) == "brown"
+expect color(Disguise { ..plain, hue: 8, lightness: 71 }) == "pale peach"
+expect color(Disguise { ..plain, hue: 20, vividness: 20, lightness: 90 }) == "pale dull peach"
+expect color(Disguise { ..plain, hue: 21, lightness: 90 }) == "pale olive"
+expect color(Disguise { ..plain, hue: 0, vividness: 3, lightness: 90 }) == "pale gray"
 expect seconds(0) == "0.0 s" and seconds(1249) == "1.2 s" and seconds(9950) == "10.0 s"
 expect round_name(0) == "Generation 1" and round_name(6) == "Rematch"
 expect fate(29_999) == "30.0 s" and fate(30_000) == "Missed"
