@@ -22,11 +22,13 @@ pub data Disguise {
   place: Place,
 }
 
-// A season is only a few generations long, so the young vary far more than real ones do. Half of
-// the drifts are small, so that a good disguise isn't lost at once.
-pub const largest_drift = 28
-const small_drift = 6
-const chance_of_new_place = 0.15
+// A season is only a few generations long, so at first the young vary far more than real ones do.
+// Later they take after their parents more closely, or no good disguise would last. Either way,
+// half of the drifts are small, so that one isn't lost at once.
+pub table Heredity | largest_drift: Int | small_drift: Int | chance_of_new_place: F64 {
+  loose            | 28                 | 6                | 0.15
+  close            | 10                 | 3                | 0.05
+}
 
 // The first generation is gaudy and smooth, and tries every hue and every place. `number` is the
 // larva's position among the `count` founders.
@@ -45,21 +47,21 @@ pub fn founder(number: Int, count: Int, edit rng: Rng) -> Disguise {
 
 // Chance alone decides how a child differs. So a trend comes from who gets to breed, apart from a
 // slight one away from the ends of a scale.
-pub fn Disguise.passed_on(self, edit rng: Rng) -> Disguise {
-  claim result.resembles(self)
+pub fn Disguise.passed_on(self, heredity: Heredity, edit rng: Rng) -> Disguise {
+  claim result.resembles(self, heredity)
 
-  is_restless = rng.chance(chance_of_new_place)
+  is_restless = rng.chance(heredity.chance_of_new_place)
   Disguise {
-    size: drifted(@size, edit rng),
-    raggedness: drifted(@raggedness, edit rng),
-    hue: drifted(@hue, edit rng),
-    vividness: drifted(@vividness, edit rng),
-    lightness: drifted(@lightness, edit rng),
+    size: drifted(@size, heredity, edit rng),
+    raggedness: drifted(@raggedness, heredity, edit rng),
+    hue: drifted(@hue, heredity, edit rng),
+    vividness: drifted(@vividness, heredity, edit rng),
+    lightness: drifted(@lightness, heredity, edit rng),
     place: if is_restless { Place.all[rng.below(Place.all.size)] } else { @place },
   }
 }
 
-pub fn Disguise.resembles(self, parent: Disguise) -> Bool {
+pub fn Disguise.resembles(self, parent: Disguise, heredity: Heredity) -> Bool {
   spec drifts = [
     @size - parent.size,
     @raggedness - parent.raggedness,
@@ -67,16 +69,17 @@ pub fn Disguise.resembles(self, parent: Disguise) -> Bool {
     @vividness - parent.vividness,
     @lightness - parent.lightness,
   ]
-  claim result == every drift in drifts { -28 <= drift <= 28 }
+  spec most = if heredity == :close { 10 } else { 28 }
+  claim result == every drift in drifts { -most <= drift <= most }
 
-  (@size - parent.size).abs() <= largest_drift
-    and (@raggedness - parent.raggedness).abs() <= largest_drift
-    and (@hue - parent.hue).abs() <= largest_drift
-    and (@vividness - parent.vividness).abs() <= largest_drift
-    and (@lightness - parent.lightness).abs() <= largest_drift
+  (@size - parent.size).abs() <= heredity.largest_drift
+    and (@raggedness - parent.raggedness).abs() <= heredity.largest_drift
+    and (@hue - parent.hue).abs() <= heredity.largest_drift
+    and (@vividness - parent.vividness).abs() <= heredity.largest_drift
+    and (@lightness - parent.lightness).abs() <= heredity.largest_drift
 }
 
-fn drifted(level: Level, edit rng: Rng) -> Level {
-  limit = if rng.chance(0.5) { largest_drift } else { small_drift }
+fn drifted(level: Level, heredity: Heredity, edit rng: Rng) -> Level {
+  limit = if rng.chance(0.5) { heredity.largest_drift } else { heredity.small_drift }
   (level + rng.between(-limit, limit)).clamp(0, 100)
 }

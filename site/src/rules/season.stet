@@ -43,7 +43,7 @@ pub fn Record.mean_survival(self) -> Int {
 
 spec fn descends(young: Brood, elders: Brood, survival: Survival) -> Bool {
   every egg, parent in selection.deal_eggs(survival) {
-    young[egg].parent == parent and young[egg].disguise.resembles(elders[parent].disguise)
+    young[egg].parent == parent and young[egg].disguise.resembles(elders[parent].disguise, :loose)
   }
 }
 
@@ -100,7 +100,7 @@ fn breed(elders: Brood, survival: Survival, edit rng: Rng) -> Brood {
   var young = List<Larva>()
   for parent in selection.deal_eggs(survival) {
     young.push(Larva {
-      disguise: elders[parent].disguise.passed_on(edit rng),
+      disguise: elders[parent].disguise.passed_on(:loose, edit rng),
       parent,
       quirk: u32.wrap(rng.next()),
     })

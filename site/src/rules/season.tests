@@ -1,3 +1,4 @@
+import ../helpers
 import ./hunt { Time }
 import ./layout { Spot }
 
@@ -165,4 +166,25 @@ test "a seed still gives the founders and the young that it always has" {
     parent: 7,
     quirk: 1624568034,
   }
+}
+
+fn fingerprint(larva: Larva) -> Int {
+  Disguise { size, raggedness, hue, vividness, lightness, place } = larva.disguise
+  Int(larva.quirk)
+    + size
+    + 2 * raggedness
+    + 3 * hue
+    + 5 * vividness
+    + 7 * lightness
+    + 11 * Int(place)
+}
+
+// These were recorded before a season could go past six generations.
+test "an old save gives the 72 larvae that it did, and an outing the same seven stretches" {
+  var season = Season(Setup { ..helpers.setup, outing: 3 })
+  for record in helpers.steady_season().records { season.add(record) }
+  expect season.broods.map(brood => brood.sum(fingerprint))
+    == [26352048325, 23258835944, 25132245256, 22031775501, 24306865959, 27912780305]
+  expect List.filled_by(7, round => season.scene(Round(round)).trunk.seed)
+    == [1485556681, 3685651821, 193427321, 2976441337, 262808793, 2805978903, 2729800765]
 }
