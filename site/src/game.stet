@@ -4,7 +4,8 @@ import router
 import widgets/dialog
 import ./rules/hunt { Hunt, Outcome, time_limit }
 import ./rules/layout { Frame, Spot }
-import ./rules/season { Record, Round, Scene, Season, Setup, rematch }
+import ./rules/rounds { Round }
+import ./rules/season { Record, Scene, Season, Setup, rematch }
 import ./rules/trunk { Wood }
 import ./saved { Diary }
 import ./sound

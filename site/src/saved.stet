@@ -2,6 +2,7 @@
 import json { Json }
 import storage
 import ./rules/layout { Frame }
+import ./rules/rounds { Round }
 import ./rules/season { Record, Season, Setup, rematch }
 import ./rules/trunk { Wood }
 
@@ -70,6 +71,11 @@ pub fn next_outing() -> u32 { @outings.change(count => replace(edit count, count
 pub fn Diary.of(season: Season) -> Diary {
   Setup { wood, frame, seed, .. } = season.setup
   Diary { wood, frame, seed, records: season.records }
+}
+
+// The round that's to be hunted next, or none if the last hunt was a rematch.
+pub fn Diary.next_round(self) -> Round? {
+  if rounds.is_finished(@records.size) { none } else { Round(@records.size) }
 }
 
 pub fn Diary.season(self, window: Frame, outing: u32) -> Season {

@@ -1,7 +1,8 @@
 // How numbers, rounds, seasons and colors are put into words.
 import ./rules/disguise { Disguise, Level }
 import ./rules/hunt { Time, time_limit }
-import ./rules/season { Round, rematch }
+import ./rules/rounds { Round }
+import ./rules/season { rematch }
 import ./saved { Diary }
 
 pub fn tenths(count: Int) -> Text { "{count / 10}.{count % 10}" }
@@ -17,7 +18,7 @@ pub fn round_name(round: Round) -> Text {
 }
 
 pub fn season_name(diary: Diary) -> Text {
-  next = Round.of(diary.records.size) else return "a finished {diary.wood.name} season"
+  next = diary.next_round() else return "a finished {diary.wood.name} season"
   article = if diary.wood == :oak { "an" } else { "a" }
   "{article} {diary.wood.name} season (next: {round_name(next)})"
 }

@@ -4,7 +4,8 @@ import extra/data_table
 import ../paint/colors
 import ../rules/hunt { time_limit }
 import ../rules/layout { brood_size }
-import ../rules/season { Round, Season }
+import ../rules/rounds { Round }
+import ../rules/season { Season }
 import ../rules/trends
 import ../wording
 

@@ -1,6 +1,7 @@
 // The verdict of the rematch, and the three hunts that it rests on.
 import ../rules/hunt { time_limit }
-import ../rules/season { Round, Season, generations, rematch }
+import ../rules/rounds { Round }
+import ../rules/season { Season, generations, rematch }
 import ../rules/verdict
 import ../views/portrait { Cameo }
 import ../wording

@@ -1,17 +1,16 @@
-// A whole game: six generations, each bred from the hunt before it, and then the rematch.
+// A whole game: up to fourteen generations, each bred from its parents' hunt, and their rematches.
 import json { Json }
 import random { Rng }
-import ./disguise { Disguise }
+import ./disguise { Disguise, Heredity }
 import ./hunt { Hunt, Survival, time_limit }
 import ./layout { Frame, Layout, brood_size }
+import ./rounds { Leg, Round, generation_in, round_of }
 import ./selection
 import ./trunk { Trunk, Wood }
 
-pub const generations = 6
-
-// Rounds count from 0, and the one after the last generation is the rematch with the first.
-pub const rematch = generations
-pub type Round = Int where 0 <= it <= rematch
+// The page still stops after the first leg.
+pub const generations = Leg.first.generations
+pub const rematch = Leg.first.rematch
 
 // `parent` is a position in the brood before. `quirk` seeds what isn't inherited, which is the way
 // that the larva faces and the exact outline of its scrap.
@@ -41,27 +40,42 @@ pub fn Record.mean_survival(self) -> Int {
   @survival.sum(time => Int(time)) / brood_size
 }
 
-spec fn descends(young: Brood, elders: Brood, survival: Survival) -> Bool {
+fn heredity_of(generation: Int) -> Heredity {
+  claim (result == :close) == (generation + 1 >= 7)
+
+  if generation < Leg.first.generations { :loose } else { :close }
+}
+
+spec fn descends(young: Brood, elders: Brood, survival: Survival, heredity: Heredity) -> Bool {
   every egg, parent in selection.deal_eggs(survival) {
-    young[egg].parent == parent and young[egg].disguise.resembles(elders[parent].disguise, :loose)
+    young[egg].parent == parent and young[egg].disguise.resembles(elders[parent].disguise, heredity)
   }
 }
 
+// There's a brood for each generation, and a record for each round that has been hunted. `leg` is
+// the one that's being played, or was just finished.
 pub type Season {
   pub readonly setup: Setup,
+  pub readonly leg: Leg,
   pub readonly broods: List<Brood>,
   pub readonly records: List<Record>,
 }
-  claim @records.size <= rematch + 1 and @broods.size == min(@records.size + 1, generations)
+  claim @leg.first_round <= @records.size <= @leg.rematch + 1
+  claim @broods.size == min(@records.size - Int(@leg) + 1, @leg.generations)
   claim every brood in @broods { brood.size == 12 }
-  claim every round in 1..@broods.size {
-    descends(@broods[round], @broods[round - 1], @records[round - 1].survival)
+  claim every young in 1..@broods.size {
+    descends(
+      @broods[young],
+      @broods[young - 1],
+      @records[round_of(young - 1)].survival,
+      heredity_of(young),
+    )
   }
 
 pub fn Season.new(setup: Setup) -> Season {
   claim result.records.is_empty() and result.setup == setup
 
-  var rng = setup.chance(:hatching, 0)
+  var rng = chance(setup.seed, :hatching, 0)
   var founders = List<Larva>()
   for number in 0..brood_size {
     founders.push(Larva {
@@ -73,34 +87,52 @@ pub fn Season.new(setup: Setup) -> Season {
 
   // Spare eggs go to the earlier of two larvae that tie, so the order mustn't follow any trait.
   rng.shuffle(edit founders)
-  Season { setup, broods: [founders], records: [] }
+  Season { setup, leg: :first, broods: [founders], records: [] }
 }
 
-// The round that's still to be hunted, or none once the season is over.
-pub fn Season.next_round(self) -> Round? { Round.of(@records.size) }
+// The round that's still to be hunted, or none once the season is finished.
+pub fn Season.next_round(self) -> Round? {
+  if @records.size <= @leg.rematch { Round(@records.size) } else { none }
+}
 
-// Records the hunt of the next round, and hatches the generation that follows from it.
+// A generation's own hunt. For the founders, that's the first, and not a rematch.
+pub fn Season.record_of(self, generation: Int) -> read Record { @records[round_of(generation)] }
+
+// Records the hunt of the next round, and hatches the generation that follows from it, if this leg
+// has one.
 pub fn Season.add(edit self, take record: Record) {
-  require @records.size <= rematch
-  claim @records == old @records + [record] and @setup == old @setup
-  claim every round, brood in old @broods { identical(@broods[round], brood) }
+  require @records.size <= @leg.rematch
+  claim @records == old @records + [record] and @setup == old @setup and @leg == old @leg
+  claim every generation, brood in old @broods { identical(@broods[generation], brood) }
 
-  round = @records.size
-  if round + 1 < generations {
-    var rng = @setup.chance(:hatching, round + 1)
-    @broods.push(breed(@broods[round], record.survival, edit rng))
+  if @broods.size < @leg.generations {
+    @broods.push(breed(@setup.seed, @broods.size, @broods[@broods.size - 1], record.survival))
   }
 
   @records.push(record)
 }
 
-fn breed(elders: Brood, survival: Survival, edit rng: Rng) -> Brood {
-  claim descends(result, elders, survival)
+// Takes a finished season into its next leg. The parents come from the newest generation's own
+// hunt, and not from the rematch after it.
+pub fn Season.breed_on(edit self) {
+  require @next_round() is none and @leg != :third
+  claim @records == old @records and @setup == old @setup and @next_round() == @records.size
+  claim every generation, brood in old @broods { identical(@broods[generation], brood) }
 
+  newest = @broods.size - 1
+  young = breed(@setup.seed, newest + 1, @broods[newest], @record_of(newest).survival)
+  @broods.push(young)
+  @leg = rounds.leg_of(@records.size)
+}
+
+fn breed(seed: u32, generation: Int, elders: Brood, survival: Survival) -> Brood {
+  claim descends(result, elders, survival, heredity_of(generation))
+
+  var rng = chance(seed, :hatching, generation)
   var young = List<Larva>()
   for parent in selection.deal_eggs(survival) {
     young.push(Larva {
-      disguise: elders[parent].disguise.passed_on(:loose, edit rng),
+      disguise: elders[parent].disguise.passed_on(heredity_of(generation), edit rng),
       parent,
       quirk: u32.wrap(rng.next()),
     })
@@ -115,20 +147,29 @@ pub data Scene { trunk: Trunk, brood: Brood, layout: Layout }
 // Each round of each outing is on a new stretch of the trunk. On a known one, whatever had changed
 // would stand out, and the larvae could be pecked from memory.
 pub fn Season.scene(self, round: Round) -> Scene {
-  require round <= @records.size
-  claim identical(result.brood, @broods[if round == rematch { 0 } else { round }])
+  require round <= min(@records.size, @leg.rematch)
+  claim identical(result.brood, @broods[generation_in(round)])
+  claim if round is 6 | 11 | 16 { identical(result.brood, @broods[0]) }
   claim result.layout.frame == result.trunk.frame and result.trunk.frame == @setup.frame
 
-  brood = @broods[round % generations]
-  var rng = @setup.chance(:scenery, Int(@setup.outing) * (rematch + 1) + round)
+  brood = @broods[generation_in(round)]
+  var rng = chance(@setup.seed, :scenery, stretch(@setup.outing, round))
   trunk = Trunk(@setup.wood, @setup.frame, u32.wrap(rng.next()))
   layout = trunk.settle(brood.map(larva => larva.disguise.place), edit rng)
   Scene { trunk, brood, layout }
 }
 
+// Numbers the stretches of a trunk. A browser may have shown any of the first leg's before there
+// were other legs, so those keep their numbers, and each later leg's come after all of them.
+fn stretch(outing: u32, round: Round) -> Int {
+  leg = rounds.leg_of(round)
+  (outings, longest_leg) = (Int(u32.max_value()) + 1, Leg.first.rematch + 1)
+  (Int(leg) * outings + outing) * longest_leg + round - leg.first_round
+}
+
 type Purpose = hatching | scenery
 
 // All chance comes from the seed, so the setup and the records are enough to rebuild a season.
-fn Setup.chance(self, purpose: Purpose, turn: Int) -> Rng {
-  random.stream(@seed, turn * Purpose.all.size + Int(purpose))
+fn chance(seed: u32, purpose: Purpose, turn: Int) -> Rng {
+  random.stream(seed, turn * Purpose.all.size + Int(purpose))
 }

@@ -89,6 +89,7 @@ fn season_of(setup: Setup, hunts: [[Time; 12]], wrong_pecks: Size = 0) -> Season
   var season = Season(setup)
   for survival in hunts {
     season.add(Record { survival: survival.list(), wrong_pecks })
+    if season.next_round() is none and season.leg != :third { season.breed_on() }
   }
 
   season
@@ -96,10 +97,10 @@ fn season_of(setup: Setup, hunts: [[Time; 12]], wrong_pecks: Size = 0) -> Season
 
 test "each round has a new stretch of trunk, and each larva rests where it likes to" (
   setup: Setup,
-  hunts: [[Time; 12]; 6],
+  hunts: [[Time; 12]; 16],
 ) {
   season = season_of(setup, hunts)
-  scenes = List.filled_by(rematch + 1, round => season.scene(Round(round)))
+  scenes = List.filled_by(17, round => season.scene(Round(round)))
   for round, scene in scenes {
     expect scene.trunk.wood == setup.wood
     expect scenes[..round].all(earlier => earlier.trunk.patches != scene.trunk.patches)
@@ -110,12 +111,12 @@ test "each round has a new stretch of trunk, and each larva rests where it likes
 
 test "a later outing repeats no stretch of trunk, and no layout" (
   setup: Setup,
-  hunts: [[Time; 12]; 6],
+  hunts: [[Time; 12]; 16],
 ) {
   (earlier, later) =
     (season_of(setup, hunts), season_of(Setup { ..setup, outing: setup.outing +% 1 }, hunts))
-  seen = List.filled_by(rematch + 1, round => earlier.scene(Round(round)))
-  for round in 0..=rematch {
+  seen = List.filled_by(17, round => earlier.scene(Round(round)))
+  for round in 0..17 {
     scene = later.scene(round)
     for known in seen {
       expect scene.trunk.patches != known.trunk.patches
@@ -127,11 +128,40 @@ test "a later outing repeats no stretch of trunk, and no layout" (
 test "the larvae follow from the seed and the times, whatever the other setup or the wrong pecks" (
   setup: Setup,
   other: Setup,
-  hunts: [[Time; 12]; 6],
+  hunts: [[Time; 12]; 16],
   wrong_pecks: u8,
 ) {
   elsewhere = season_of(Setup { ..other, seed: setup.seed }, hunts, wrong_pecks: wrong_pecks)
   expect elsewhere.broods == season_of(setup, hunts).broods
+}
+
+test "every rematch has the founders, and its times change no larva" (
+  setup: Setup,
+  hunts: [[Time; 12]; 17],
+  other_times: [Time; 12],
+) {
+  season = season_of(setup, hunts)
+  var other_hunts = hunts
+  for round in [6, 11, 16] {
+    expect season.scene(round).brood == Season(setup).broods[0]
+    other_hunts[round] = other_times
+  }
+
+  expect season.broods.size == 14 and season_of(setup, other_hunts).broods == season.broods
+}
+
+test "going on changes no earlier larva or time, and parents come from their own hunt" (
+  setup: Setup,
+  hunts: [[Time; 12]; 17],
+) {
+  season = season_of(setup, hunts)
+  for generation, round in [0, 1, 2, 3, 4, 5, 7, 8, 9, 10, 12, 13, 14] {
+    expect season.broods[generation + 1].filter_map(larva => larva.parent)
+      == selection.deal_eggs(hunts[round].list())
+    earlier = season_of(setup, hunts[..round])
+    expect earlier.broods == season.broods[..=generation]
+      and earlier.records == season.records[..round]
+  }
 }
 
 // These values were recorded from the game. A link or a saved season holds only a seed and times,

@@ -3,7 +3,7 @@ import ../game
 import ../rules/disguise { Disguise }
 import ../rules/hunt { time_limit, wrong_peck_step }
 import ../rules/layout { brood_size }
-import ../rules/season { Larva, Round, generations }
+import ../rules/season { Larva, generations }
 import ../rules/trunk { Wood }
 import ../saved
 import ../sound
@@ -50,7 +50,7 @@ pub view Title() {
   <button class="primary large" on.click={game.begin()}>"Start hunting"</button>
   if not saved.diary.records.is_empty() {
     <button on.click={game.continue_saved()}>
-      if Round.of(saved.diary.records.size) is some(round) {
+      if saved.diary.next_round() is some(round) {
         "Continue: {wording.round_name(round)}"
       } else {
         "See your last family tree"
