@@ -5,7 +5,7 @@ import widgets/dialog
 import ./rules/hunt { Hunt, Outcome, time_limit }
 import ./rules/layout { Frame, Spot }
 import ./rules/rounds { Round }
-import ./rules/season { Record, Scene, Season, Setup, rematch }
+import ./rules/season { Record, Scene, Season, Setup }
 import ./rules/trunk { Wood }
 import ./saved { Diary }
 import ./sound
@@ -34,7 +34,7 @@ pub var is_zoomed = false
 tested claim @hunt.layout == @scene.layout
 
 tested claim if @phase is :hunting | :paused | :over | :review {
-  @scene.brood == @season.broods[if @round == rematch { 0 } else { @round }]
+  @scene.brood == @season.broods[rounds.generation_in(@round)]
     and @scene.trunk.wood == @season.setup.wood
     and @scene.trunk.frame == @season.setup.frame
 }

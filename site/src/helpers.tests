@@ -88,6 +88,25 @@ pub fn steady_diary(hunts: Int) -> Diary {
   Diary { seed: setup.seed, records: steady_season().records[..hunts] }
 }
 
+fn lasting(survival: List<Time>) -> Record { Record { survival, wrong_pecks: 0 } }
+
+// The first hunts of a season of all 17. Its first six are the steady season's. Generations 6, 10
+// and 14 average 13.5, 24 and 21 seconds, and their rematches 5.25, 6 and 20.
+pub fn long_diary(hunts: Int) -> Diary {
+  steady = steady_season().records
+  tenth = [15, 30, 16, 18, 30, 30, 20, 22, 30, 23, 24, 30]
+  fourteenth = [20, 20, 20, 25, 20, 20, 20, 27, 20, 20, 20, 20]
+  records = steady[..6].list()
+    + [lasting(List.filled_by(12, i => if i == 0 { 30_000 } else { 500 * (12 - i) }))]
+    + [1100, 1200, 1300].map(pace => lasting(List.filled_by(12, i => pace * (12 - i))))
+    + [lasting(tenth.map(it => 1000 * it)), lasting(List.filled(12, 6000))]
+    + [1400, 1500, 1600].map(pace => lasting(List.filled_by(12, i => pace * (1 + i * 5 % 12))))
+    + [lasting(fourteenth.map(it => 1000 * it)), lasting(List.filled(12, 20_000))]
+  Diary { frame: :wide, seed: setup.seed, records: records[..hunts] }
+}
+
+pub fn long_season(hunts: Int) -> Season { long_diary(hunts).season(:wide, 0) }
+
 pub fn open_with(diary: Diary, address: Str = "/?tree=7") -> BrowserTab {
   tab = open_blank_tab()
   tab.store(:local, "season", json.encode(diary))

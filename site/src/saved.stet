@@ -2,8 +2,8 @@
 import json { Json }
 import storage
 import ./rules/layout { Frame }
-import ./rules/rounds { Round }
-import ./rules/season { Record, Season, Setup, rematch }
+import ./rules/rounds { Round, last_round }
+import ./rules/season { Record, Season, Setup }
 import ./rules/trunk { Wood }
 
 // `frame` is none in a season that was saved before shapes were.
@@ -12,7 +12,7 @@ pub data Diary {
   frame: Frame? = none,
   seed: u32 = 0,
   records: List<Record> = [],
-} where records.size <= rematch + 1
+} where records.size <= last_round + 1
 
 pub Diary is Json
 
@@ -80,7 +80,11 @@ pub fn Diary.next_round(self) -> Round? {
 
 pub fn Diary.season(self, window: Frame, outing: u32) -> Season {
   var season = Season(Setup { wood: @wood, frame: @frame else window, seed: @seed, outing })
-  for record in @records { season.add(record) }
+  for record in @records {
+    if season.next_round() is none { season.breed_on() }
+    season.add(record)
+  }
+
   season
 }
 

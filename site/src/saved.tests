@@ -4,6 +4,7 @@ import test_tabs { BrowserTab, TestColor, css, open_blank_tab, open_tab, role, w
 import ./helpers { catch_only, first_spots, give_up_on, kept, open_game, setup, start_hunt }
 import ./rules/hunt { Time }
 import ./rules/layout { Spot }
+import ./wording
 
 with test_tabs
 
@@ -50,9 +51,15 @@ fn expect_new_stretch(tab: BrowserTab, button: Str, edit seen: List<List<TestCol
 
 test "however a hunt is reached, it's on a stretch of trunk that this browser hasn't shown" {
   set_time_limit(4m)
-  (hunted, button) =
-    each((0, "Start hunting"), (3, "Continue: Generation 4"), (6, "Continue: Rematch"))
-  tab = helpers.open_with(helpers.steady_diary(hunted))
+  (hunted, button) = each(
+    (0, "Start hunting"),
+    (3, "Continue: Generation 4"),
+    (6, "Continue: Rematch"),
+    (11, "Continue: Second rematch"),
+  )
+  tab = helpers.open_with(
+    if hunted < 7 { helpers.steady_diary(hunted) } else { helpers.long_diary(hunted) }
+  )
 
   // The hunt is begun, begun again after a reload, and begun in a second tab.
   var seen = List<List<TestColor>>()
@@ -72,7 +79,7 @@ test "however a hunt is reached, it's on a stretch of trunk that this browser ha
 test "a damaged diary is ignored" {
   set_time_limit(2m)
   record = `{"survival":[1,2,3,4,5,6,7,8,9,10,11,12],"wrong_pecks":0}`
-  records = each(record.replace("1,2,", ""), List.filled(8, record).join(","), "oops")
+  records = each(record.replace("1,2,", ""), List.filled(18, record).join(","), "oops")
   tab = open_blank_tab()
   tab.store(:local, "season", "\{\"wood\":\"oak\",\"seed\":7,\"records\":[{records}]}")
   tab.visit("/")
@@ -113,7 +120,7 @@ test "a season that began on the wide trunk has its rematch on it, even on an up
 
   var season = Season(Setup { ..setup, outing: 1 })
   for record in kept(tab).records { season.add(record) }
-  for spot in season.scene(rematch).layout.spots { helpers.tap(tab, spot, :wide) }
+  for spot in season.scene(6).layout.spots { helpers.tap(tab, spot, :wide) }
   expect tab.texts(css(".tally")) == ["12 of 12 caught"]
 
   wait(1s)
@@ -236,7 +243,7 @@ test "whatever happens to the save, a tab writes only over nothing or what it ha
   var own = helpers.steady_diary(hunted), button = way_in
   tab = helpers.open_with(own)
   if way_in == "Replace it" { tab.click("Start hunting") }
-  for round in (if hunted == 1 { 1 } else { 0 })..=rematch {
+  for round in (if hunted == 1 { 1 } else { 0 })..=6 {
     start_hunt(tab, button)
     before = meddle(meddlings[round], tab.stored(:local, "season"), own)
     tab.store(:local, "season", before, is_heard: rng.below(2) == 0)
@@ -257,7 +264,7 @@ test "whatever happens to the save, a tab writes only over nothing or what it ha
       expect own.records[round].missed_count() == 12
     }
 
-    button = if round + 1 == rematch { "Start the rematch" } else { "Hunt their young" }
+    button = if round == 5 { "Start the rematch" } else { "Hunt their young" }
   }
 }
 
@@ -301,4 +308,22 @@ test "a diary of any shape, or of none, reads back as it was written" {
   frame = each(none, some(Frame.wide), some(Frame.tall))
   written = Diary { ..helpers.steady_diary(7), frame }
   expect json.decode<Diary>(json.encode(written)) == written
+}
+
+test "a season of any length is named by its next hunt, or as finished after a rematch" {
+  names = List.filled_by(11, i => wording.season_name(helpers.long_diary(i + 7)))
+  expect names == [
+    "a finished oak season",
+    "an oak season (next: Generation 8)",
+    "an oak season (next: Generation 9)",
+    "an oak season (next: Generation 10)",
+    "an oak season (next: Second rematch)",
+    "a finished oak season",
+    "an oak season (next: Generation 12)",
+    "an oak season (next: Generation 13)",
+    "an oak season (next: Generation 14)",
+    "an oak season (next: Third rematch)",
+    "a finished oak season",
+  ]
+  expect json.decode<Diary>(json.encode(helpers.long_diary(17))) == helpers.long_diary(17)
 }

@@ -1,8 +1,7 @@
 // How numbers, rounds, seasons and colors are put into words.
 import ./rules/disguise { Disguise, Level }
 import ./rules/hunt { Time, time_limit }
-import ./rules/rounds { Round }
-import ./rules/season { rematch }
+import ./rules/rounds { Leg, Round }
 import ./saved { Diary }
 
 pub fn tenths(count: Int) -> Text { "{count / 10}.{count % 10}" }
@@ -14,7 +13,16 @@ pub fn fate(time: Time) -> Text {
 }
 
 pub fn round_name(round: Round) -> Text {
-  if round == rematch { "Rematch" } else { "Generation {round + 1}" }
+  if rounds.is_rematch(round) { return rematch_name(rounds.leg_of(round)) }
+  generation_name(rounds.generation_in(round))
+}
+
+pub fn generation_name(generation: Int) -> Text { "Generation {generation + 1}" }
+
+table rematch_name(leg: Leg) -> Str {
+  :first  => "Rematch"
+  :second => "Second rematch"
+  :third  => "Third rematch"
 }
 
 pub fn season_name(diary: Diary) -> Text {
@@ -70,4 +78,6 @@ expect color(Disguise { ..plain, hue: 21, lightness: 90 }) == "pale olive"
 expect color(Disguise { ..plain, hue: 0, vividness: 3, lightness: 90 }) == "pale gray"
 expect seconds(0) == "0.0 s" and seconds(1249) == "1.2 s" and seconds(9950) == "10.0 s"
 expect round_name(0) == "Generation 1" and round_name(6) == "Rematch"
+expect round_name(7) == "Generation 7" and round_name(11) == "Second rematch"
+expect round_name(12) == "Generation 11" and round_name(16) == "Third rematch"
 expect fate(29_999) == "30.0 s" and fate(30_000) == "Missed"

@@ -8,7 +8,7 @@ import ./rounds { Leg, Round, generation_in, round_of }
 import ./selection
 import ./trunk { Trunk, Wood }
 
-// The page still stops after the first leg.
+// The report still stops after the first leg.
 pub const generations = Leg.first.generations
 pub const rematch = Leg.first.rematch
 

@@ -3,7 +3,7 @@ import browser
 import icons { Icon }
 import ../game
 import ../rules/layout { brood_size }
-import ../rules/season { rematch }
+import ../rules/rounds
 import ../sound
 import ../wording
 
@@ -14,7 +14,7 @@ pub view Cover() {
         <span class="bird"><Icon name={icons.bird}/></span>
         <h2>{wording.round_name(game.round)}</h2>
         <p>
-          if game.round == rematch {
+          if rounds.is_rematch(game.round) {
             "The first generation is back, just as it was."
           } else {
             "Flying to a new stretch of the trunk…"

@@ -1,6 +1,6 @@
 // The panel after a hunt: how it went, and who gets to breed.
 import ../game
-import ../rules/season { Record, generations, rematch }
+import ../rules/season { Record }
 import ../rules/selection { fewest_parents }
 import ../saved
 import ../wording
@@ -10,6 +10,7 @@ import ./progress { Progress }
 pub view Review() {
   live record = Record.of(game.hunt)
   live missed = @record.missed_count()
+  live leg = game.season.leg
 
   <Progress/>
 
@@ -27,18 +28,19 @@ pub view Review() {
       <button on.click={saved.keep_instead_of(rival, game.season)}>"Save this one instead"</button>
     </div>
   }
-  if game.round + 1 < generations {
+  if game.round + 1 < @leg.rematch {
     <Parents record={@record}/>
-  } else if game.round < rematch {
+  } else if game.round < @leg.rematch {
     <p>
-      "That was the last generation. Did they get harder, or did your eyes just tire? "
+      if @leg.next() is none { "That was the last generation. " }
+      "Did they get harder, or did your eyes just tire? "
       "Hunt the first generation again, and find out."
     </p>
   }
   <button class="primary large" on.click={game.go_on()}>
-    if game.round == rematch {
+    if game.round == @leg.rematch {
       "See the family tree"
-    } else if game.round + 1 == rematch {
+    } else if game.round + 1 == @leg.rematch {
       "Start the rematch"
     } else {
       "Hunt their young"

@@ -49,6 +49,31 @@ test "a late Space doesn't skip the review, and a double click skips no generati
   expect tab.is_enabled("Pause")
 }
 
+test "generations 6, 10 and 14 lead to a rematch with the founders, and only 14 is called the last" {
+  set_time_limit(4m)
+  (hunted, generation, rematch, steps) =
+    each((5, 6, "Rematch", 7), (10, 10, "Second rematch", 5), (15, 14, "Third rematch", 5))
+  tab = helpers.open_with(helpers.long_diary(hunted))
+  helpers.give_up_on(tab, "Continue: Generation {generation}")
+  expect tab.name_of(css(".steps")) == "Round {steps - 1} of {steps}"
+  expect tab.count(css(".steps span")) == steps and tab.count(css(".steps .reached")) == steps - 1
+  expect tab.count(css(".parents")) == 0
+  expect tab.has_text(css(".panel"), "last generation") == (generation == 14)
+
+  tab.click("Start the rematch")
+  expect tab.texts(css(".cover")) == ["{rematch} The first generation is back, just as it was."]
+  wait(2s)
+  expect tab.texts(css("h1")) == [rematch] and tab.count(css(".steps .rematch.reached")) == 1
+  spots = helpers.kept(tab).season(:wide, 0).scene(hunted + 1).layout.spots
+  for number, spot in spots {
+    expect helpers.is_scrap_of(helpers.color_at(tab, spot), helpers.founders[number])
+  }
+
+  catch_only(tab, spots, [0, 1], 200ms)
+  expect tab.is_visible("You missed 10.") and tab.count(css(".parents")) == 0
+  expect tab.is_visible("See the family tree") and helpers.kept(tab).records.size == hunted + 2
+}
+
 fn parts(tab: BrowserTab) -> List<BoundingBox> {
   tab.bounding_boxes(css("#trunk, .panel :is(h1, h2, p, li, button)"))
 }
