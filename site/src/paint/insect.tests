@@ -2,7 +2,7 @@ import test_tabs { BrowserTab, TestColor, css }
 import ../helpers
 import ../rules/disguise { Disguise, Level }
 import ../rules/hunt { Time }
-import ../rules/season { Record, Season, generations, rematch }
+import ../rules/season { Record, Season }
 
 fn larva_with(size: Level, raggedness: Level, quirk: Int) -> Larva {
   Larva {
@@ -111,8 +111,8 @@ test "even the largest and most ragged scraps fit, and hide no limb" {
 // A finished season in which large and ragged scraps lasted longest, or else small and smooth ones.
 fn season_favoring(is_large: Bool) -> Season {
   var season = Season(helpers.setup)
-  for round in 0..=rematch {
-    survival: List<Time> = season.broods[round % generations].map(larva => {
+  for round in 0..=6 {
+    survival: List<Time> = season.broods[round % 6].map(larva => {
       bulk = larva.disguise.size + larva.disguise.raggedness
       100 * (if is_large { bulk } else { 200 - bulk })
     })

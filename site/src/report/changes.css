@@ -4,6 +4,10 @@
   gap: 1rem;
 }
 
+.charts.long {
+  grid-template-columns: repeat(2, minmax(0, 1fr));
+}
+
 figure {
   display: grid;
   align-content: space-between;
@@ -54,4 +58,8 @@ rect {
 @media (max-width: 900px) {
   .charts { grid-template-columns: repeat(2, minmax(0, 1fr)); gap: 0.6rem; }
   figure.well { padding: 0.8rem; }
+}
+
+@media (max-width: 640px) {
+  .charts.long { grid-template-columns: minmax(0, 1fr); }
 }

@@ -1,5 +1,5 @@
 import test_tabs { css }
-import ../helpers { open_report, steady_season }
+import ../helpers { long_season, open_report, steady_season }
 import ../rules/disguise { Disguise }
 
 with test_tabs
@@ -10,7 +10,7 @@ fn mean(season: Season, generation: Int, level: fn(Disguise) -> Int) -> Int {
 }
 
 fn change(season: Season, level: fn(Disguise) -> Int) -> Text {
-  "from {mean(season, 0, level)} to {mean(season, 5, level)}"
+  "from {mean(season, 0, level)} to {mean(season, season.broods.size - 1, level)}"
 }
 
 test "each chart shows its own trait, from the first generation to the last" {
@@ -38,4 +38,24 @@ test "each chart shows its own trait, from the first generation to the last" {
   // A quarter of the founders rest on moss.
   expect tab.count(css(".charts figure:nth-child(4) rect[x='3'][fill='hsl(76 44% 29%)']")) == 3
   expect tab.count(css(".charts figure:nth-child(3) rect")) == 72
+}
+
+test "a longer season's charts have a column for every generation" {
+  set_time_limit(2m)
+  (hunts, generations, width) = each((12, 10, 33), (17, 14, 24))
+  season = long_season(hunts)
+  tab = open_report(season)
+  for chart in 1..=4 {
+    figure = ".charts figure:nth-child({chart})"
+    expect tab.texts(css("{figure} text")) == List.filled_by(generations, g => "{g + 1}")
+    expect tab.count(css("{figure} :is(circle, rect)")) == 12 * generations
+  }
+
+  expect tab.texts(css(".charts figcaption p"))[0]
+    == "The average went {change(season, it => it.size)}."
+  line = List.filled_by(generations, g => {
+    "{width / 2 + width * g},{120 - mean(season, g, it => it.raggedness) * 6 / 5}"
+  })
+
+  expect tab.attribute(css(".charts figure:nth-child(2) polyline"), "points") == line.join(" ")
 }

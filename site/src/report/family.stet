@@ -16,7 +16,7 @@ pub view Family(season: Season) {
     <header>
       <h2>"The family tree"</h2>
       <p class="muted">
-        "The last generation descends from {@families} of the {brood_size} founders. "
+        "Generation {season.broods.size} descends from {@families} of the {brood_size} founders. "
         "A gold ring marks each larva that you missed. Pick one to follow its line."
       </p>
     </header>
@@ -45,8 +45,8 @@ pub view Family(season: Season) {
 }
 
 view Node(season: Season, member: Member, is_in_line: Bool, is_picked: Bool, on.pick) {
-  live record = season.records[member.generation]
-  live name = "{wording.round_name(member.generation)}, larva {member.number + 1}"
+  live record = season.record_of(member.generation)
+  live name = "{wording.generation_name(member.generation)}, larva {member.number + 1}"
 
   <label class.ringed={@record.is_missed(member.number)} class.in-line={is_in_line}>
     <input type="radio" name="larva" aria-label={@name} checked={is_picked} on.change={on.pick()}/>

@@ -1,5 +1,5 @@
 import test_tabs { css }
-import ../helpers { open_report, steady_season }
+import ../helpers { long_season, open_report, steady_season }
 
 with test_tabs
 
@@ -62,4 +62,30 @@ test "each place in the tree shows its own larva" {
   expect helpers.portrays(tab, ".close-up", season.broods[5][11])
   tab.click("Generation 1, larva 2")
   expect helpers.portrays(tab, ".close-up", season.broods[0][1])
+}
+
+test "a longer season's tree has every generation, each with the fates of its own hunt" {
+  set_time_limit(2m)
+  (hunts, generations, champion, fate) =
+    each((12, 10, 2, "never found"), (17, 14, 8, "eaten after 27.0 s"))
+  season = long_season(hunts)
+  tab = open_report(season)
+  expect tab.count(css(".tree input")) == 12 * generations
+  expect tab.count(css(".tree path")) == 12 * (generations - 1)
+  expect tab.has_text(css("main"), "Generation {generations} descends from")
+  expect tab.is_checked("Generation {generations}, larva {champion}")
+  expect tab.texts(css(".specimen :is(h3, dd)"))[..2]
+    == ["Generation {generations}, larva {champion}", fate]
+  expect tab.count(css(".line canvas")) == generations
+  expect helpers.portrays(tab, ".close-up", season.broods[generations - 1][champion - 1])
+
+  // One was missed in each of the first six generations, and five in the tenth. The founder that
+  // was missed in the rematch, just before generation 7, earns nobody a ring.
+  expect tab.count(css(".tree .ringed")) == 11
+  expect tab.count(css(".generation:nth-of-type(10) .ringed")) == 5
+  tab.click("Generation 7, larva 1")
+  expect tab.texts(css(".specimen :is(h3, dd)"))[..2]
+    == ["Generation 7, larva 1", "eaten after 13.2 s"]
+  tab.click("Generation 1, larva 4")
+  expect tab.texts(css(".specimen dd"))[3] == "pale vivid pink"
 }

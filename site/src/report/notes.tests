@@ -1,5 +1,5 @@
 import test_tabs { css }
-import ../helpers { open_report, steady_season }
+import ../helpers { long_season, open_report, steady_season }
 
 with test_tabs
 
@@ -18,4 +18,27 @@ test "the notes give each hunt's figures, and rank the places" {
   ]
   expect tab.texts(css(".refuges li")) == trends.refuges(season)
     .map(it => "{it.place.label} {it.larvae} larvae {wording.seconds(it.mean_survival)}")
+}
+
+test "a longer season lists its hunts as they were played, and counts each larva once" {
+  set_time_limit(2m)
+  (hunts, larvae) = each((12, 120), (17, 168))
+  tab = open_report(long_season(hunts))
+  later: List<Text> = [
+    "Generation 6 11 5 13.5 s",
+    "Rematch 11 0 5.3 s",
+    "Generation 7 12 0 7.2 s",
+    "Generation 8 12 0 7.8 s",
+    "Generation 9 12 0 8.5 s",
+    "Generation 10 7 0 24.0 s",
+    "Second rematch 12 0 6.0 s",
+    "Generation 11 12 0 9.1 s",
+    "Generation 12 12 0 9.8 s",
+    "Generation 13 12 0 10.4 s",
+    "Generation 14 12 0 21.0 s",
+    "Third rematch 12 0 20.0 s",
+  ]
+  expect tab.texts(css("tbody tr"))[5..] == later[..hunts - 5]
+  counts = tab.texts(css(".refuges .muted")).filter_map(text => text.cut(' ').0.to_int())
+  expect counts.sum() == larvae
 }

@@ -1,16 +1,16 @@
-// The verdict of the rematch, and the three hunts that it rests on.
+// The verdict of the latest rematch, and the three hunts that it rests on.
 import ../rules/hunt { time_limit }
 import ../rules/rounds { Round }
-import ../rules/season { Season, generations, rematch }
+import ../rules/season { Season }
 import ../rules/verdict
 import ../views/portrait { Cameo }
 import ../wording
 
-const last_generation = generations - 1
-
 pub view Rematch(season: Season) {
-  live evolved = season.records[last_generation]
-  live founders = season.records[rematch]
+  live leg = season.leg
+  live evolved = season.record_of(@leg.generations - 1)
+  live founders = season.records[@leg.rematch]
+  live rematch_name = wording.round_name(@leg.rematch).lower_ascii()
 
   <section class="rematch">
     <div class="verdict">
@@ -25,7 +25,7 @@ pub view Rematch(season: Season) {
         }
       </h1>
       <p class="lead">
-        "Generation {generations} lasted {wording.seconds(@evolved.mean_survival())} on average. "
+        "Generation {@leg.generations} lasted {wording.seconds(@evolved.mean_survival())} on average. "
         "Against the same practiced eyes, their ancestors lasted {wording.seconds(@founders.mean_survival())}."
       </p>
       <p class="muted">
@@ -34,16 +34,17 @@ pub view Rematch(season: Season) {
     </div>
     <ol class="bouts">
       <Bout season={season} round={0} label="Generation 1, at first sight"/>
-      <Bout season={season} round={last_generation} label="Generation {generations}"/>
-      <Bout season={season} round={rematch} label="Generation 1, in the rematch"/>
+      <Bout season={season} round={@leg.rematch - 1} label="Generation {@leg.generations}"/>
+      <Bout season={season} round={@leg.rematch} label="Generation 1, in the {@rematch_name}"/>
     </ol>
   </section>
 }
 
 view Bout(season: Season, round: Round, label: Str) {
   live record = season.records[round]
+  live generation = rounds.generation_in(round)
 
-  <li class.evolved={round == last_generation}>
+  <li class.evolved={@generation > 0}>
     <p class="reading">
       <strong>{label}</strong>
       <span class="muted">"{@record.missed_count()} missed"</span>
@@ -51,7 +52,7 @@ view Bout(season: Season, round: Round, label: Str) {
     </p>
     <div class="bar"><div style.width="{@record.mean_survival() * 100 / time_limit}%"></div></div>
     <div class="brood">
-      for number, larva in season.broods[round % generations] key number {
+      for number, larva in season.broods[@generation] key number {
         <div class.ringed={@record.is_missed(number)}>
           <Cameo larva={larva} wood={season.setup.wood}/>
         </div>

@@ -1,5 +1,5 @@
 import test_tabs { css }
-import ../helpers { open_report, steady_season }
+import ../helpers { long_season, open_report, steady_season }
 
 with test_tabs
 
@@ -19,6 +19,42 @@ test "the three hunts show the founders, the last generation and the founders ag
   season = steady_season()
   tab = open_report(season)
   for row, generation in [0, 5, 0] {
+    for number in 0..4 {
+      portrait = ".bouts li:nth-child({row + 1}) .brood > :nth-child({number + 1})"
+      expect helpers.portrays(tab, portrait, season.broods[generation][number])
+    }
+  }
+}
+
+test "the headline and the bars use the newest generation, and the rematch that followed it" {
+  set_time_limit(2m)
+  (hunts, newest, headline, evolved, founders) = each(
+    (7, 5, "They became 2.6× as hard to find.", "6 1 missed 13.5 s", "rematch 1 missed 5.3 s"),
+    (
+      12,
+      9,
+      "They became 4.0× as hard to find.",
+      "10 5 missed 24.0 s",
+      "second rematch 0 missed 6.0 s",
+    ),
+    (
+      17,
+      13,
+      "They stayed about as hard to find.",
+      "14 0 missed 21.0 s",
+      "third rematch 0 missed 20.0 s",
+    ),
+  )
+  season = long_season(hunts)
+  tab = open_report(season)
+  expect tab.texts(css("h1")) == [headline]
+  expect tab.texts(css(".bouts p")) == [
+    "Generation 1, at first sight 1 missed 8.0 s",
+    "Generation {evolved}",
+    "Generation 1, in the {founders}",
+  ]
+  expect tab.has_text(css(".lead"), "Generation {newest + 1} lasted")
+  for row, generation in [0, newest, 0] {
     for number in 0..4 {
       portrait = ".bouts li:nth-child({row + 1}) .brood > :nth-child({number + 1})"
       expect helpers.portrays(tab, portrait, season.broods[generation][number])

@@ -7,11 +7,11 @@ import ../wording
 pub view Specimen(season: Season, line: List<Member>) {
   member = line.last() else return
   larva = season.broods[member.generation][member.number]
-  record = season.records[member.generation]
+  record = season.record_of(member.generation)
 
   <aside class="specimen well" aria-label="The larva that you picked">
     <div class="close-up"><Cameo larva={larva} wood={season.setup.wood} pixels={420}/></div>
-    <h3>"{wording.round_name(member.generation)}, larva {member.number + 1}"</h3>
+    <h3>"{wording.generation_name(member.generation)}, larva {member.number + 1}"</h3>
     <dl>
       <dt>"Fate"</dt>
       <dd>

@@ -31,13 +31,13 @@ pub fn lineage(season: Season, member: Member) -> List<Member> {
   line
 }
 
-// The larva of the last generation that lasted longest.
+// The larva of the newest generation that lasted longest.
 pub fn champion(season: Season) -> Member {
   generation = season.broods.size - 1
-  Member { generation, number: selection.parents(season.records[generation].survival)[0] }
+  Member { generation, number: selection.parents(season.record_of(generation).survival)[0] }
 }
 
-// How many founders still have descendants in the last generation.
+// How many founders still have descendants in the newest generation.
 pub fn surviving_families(season: Season) -> Size {
   generation = season.broods.size - 1
   founders = List.filled_by(brood_size, number => lineage(season, Member { generation, number })[0])

@@ -8,10 +8,6 @@ import ./rounds { Leg, Round, generation_in, round_of }
 import ./selection
 import ./trunk { Trunk, Wood }
 
-// The report still stops after the first leg.
-pub const generations = Leg.first.generations
-pub const rematch = Leg.first.rematch
-
 // `parent` is a position in the brood before. `quirk` seeds what isn't inherited, which is the way
 // that the larva faces and the exact outline of its scrap.
 pub data Larva { disguise: Disguise, parent: Int?, quirk: u32 }

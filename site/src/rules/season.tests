@@ -5,7 +5,7 @@ import ./layout { Spot }
 // Plays all the generations as a bird that needs `time_to_find` to spot each disguise.
 fn season_against(seed: u32, time_to_find: fn(Disguise) -> Int) -> Season {
   var season = Season(Setup { wood: :oak, frame: :wide, seed })
-  for round in 0..generations {
+  for round in 0..6 {
     survival: List<Time> =
       season.broods[round].map(larva => time_to_find(larva.disguise).clamp(0, time_limit))
     season.add(Record { survival, wrong_pecks: 0 })
@@ -15,7 +15,7 @@ fn season_against(seed: u32, time_to_find: fn(Disguise) -> Int) -> Season {
 }
 
 fn last_mean(season: Season, level: fn(Disguise) -> Int) -> Int {
-  season.broods[generations - 1].sum(larva => level(larva.disguise)) / brood_size
+  season.broods[5].sum(larva => level(larva.disguise)) / brood_size
 }
 
 test "birds with opposite blind spots breed opposite larvae from the same founders" {
@@ -35,7 +35,7 @@ test "a bird that never looks in cracks fills them with larvae" {
   var in_cracks = 0
   for seed in 0..20 {
     season = season_against(u32(seed), it => if it.place == :crack { time_limit } else { 900 })
-    (elders, young) = (season.broods[generations - 2], season.broods[generations - 1])
+    (elders, young) = (season.broods[4], season.broods[5])
     expect young
       .filter_map(larva => larva.parent)
       .all(parent => elders[parent].disguise.place == :crack)
@@ -56,11 +56,11 @@ test "a founder's place in the brood says nothing about its hue" {
 
 test "the rematch brings back the founders on new bark, and breeds nobody" {
   var season = season_against(3, it => it.size * 100)
-  expect season.next_round() == rematch
-  expect season.scene(rematch).brood == season.scene(0).brood
-  expect season.scene(rematch).trunk != season.scene(0).trunk
+  expect season.next_round() == 6
+  expect season.scene(6).brood == season.scene(0).brood
+  expect season.scene(6).trunk != season.scene(0).trunk
   season.add(season.records[0])
-  expect season.next_round() is none and season.broods.size == generations
+  expect season.next_round() is none and season.broods.size == 6
 }
 
 test "clicking at random catches under one larva a hunt, and a slow look catches seven" {

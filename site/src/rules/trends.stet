@@ -28,14 +28,16 @@ pub fn resting_in(brood: Brood, place: Place) -> Size {
 pub data Refuge { key place: Place, larvae: Size, mean_survival: Int }
 
 // How long larvae lasted in each place that any of them rested in, with the safest place first. The
-// rematch is left out, so that no larva counts twice.
+// rematches are left out, so that no larva counts twice.
 pub fn refuges(season: Season) -> List<Refuge> {
   var found = List<Refuge>()
   for place in Place.all {
     var times = List<Int>()
     for generation, brood in season.broods {
       for number, larva in brood {
-        if larva.disguise.place == place { times.push(season.records[generation].survival[number]) }
+        if larva.disguise.place == place {
+          times.push(season.record_of(generation).survival[number])
+        }
       }
     }
 

@@ -26,16 +26,21 @@ table time_in(place: Place) -> Time {
   :bark   => 1000
 }
 
-test "the places are ranked by how long larvae lasted there, without the rematch" {
+test "the places are ranked by how long larvae lasted there, without any rematch" {
+  (hunts, larvae) = each((7, 72), (12, 120), (17, 168))
   var season = Season(Setup { wood: :oak, frame: :wide, seed: 1 })
-  for round in 0..6 {
-    survival = season.broods[round].map(larva => time_in(larva.disguise.place))
+  for round in 0..hunts {
+    if season.next_round() is none { season.breed_on() }
+    newest = season.broods[season.broods.size - 1]
+    survival: List<Time> = newest.map(larva => {
+      if round is 6 | 11 | 16 { 30_000 } else { time_in(larva.disguise.place) }
+    })
+
     season.add(Record { survival, wrong_pecks: 0 })
   }
 
-  season.add(Record { survival: List.filled(12, 30_000), wrong_pecks: 0 })
   ranked = refuges(season)
   expect ranked.map(it => it.place) == [:moss, :crack, :lichen, :bark]
   expect ranked.map(it => it.mean_survival) == [9000, 4000, 2000, 1000]
-  expect ranked.sum(it => it.larvae) == 72
+  expect ranked.sum(it => it.larvae) == larvae
 }

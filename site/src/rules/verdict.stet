@@ -1,8 +1,8 @@
-// What the rematch shows. The last generation is compared with the first as you hunt it now, and
+// What a rematch shows. The generation before it is compared with the first as you hunt it now, and
 // not as you first did, so that your own practice doesn't hide their progress.
 import ./season { Record }
 
-// A difference of less than a tenth is called even. The others hold how many times as long the last
+// A difference of less than a tenth is called even. The others hold how many times as long that
 // generation lasted, in tenths.
 pub type Verdict = harder(Int) | even | easier(Int)
 

@@ -3,7 +3,8 @@ import ../game
 import ../rules/disguise { Disguise }
 import ../rules/hunt { time_limit, wrong_peck_step }
 import ../rules/layout { brood_size }
-import ../rules/season { Larva, generations }
+import ../rules/rounds { Leg }
+import ../rules/season { Larva }
 import ../rules/trunk { Wood }
 import ../saved
 import ../sound
@@ -58,7 +59,7 @@ pub view Title() {
     </button>
   }
   <p class="muted rules">
-    "{generations} generations of {brood_size} larvae, {time_limit / 1000} seconds a hunt."
+    "{Leg.first.generations} generations of {brood_size} larvae, {time_limit / 1000} seconds a hunt."
     <br/>
     "Wrong pecks cost {wrong_peck_step / 1000} seconds, then more and more."
   </p>
