@@ -1,10 +1,9 @@
 // The panel after a hunt: how it went, and who gets to breed.
 import ../game
 import ../rules/season { Record }
-import ../rules/selection { fewest_parents }
 import ../saved
 import ../wording
-import ./portrait { Cameo }
+import ./parents { Parents }
 import ./progress { Progress }
 
 pub view Review() {
@@ -29,7 +28,7 @@ pub view Review() {
     </div>
   }
   if game.round + 1 < @leg.rematch {
-    <Parents record={@record}/>
+    <Parents brood={game.scene.brood} record={@record} wood={game.scene.trunk.wood}/>
   } else if game.round < @leg.rematch {
     <p>
       if @leg.next() is none { "That was the last generation. " }
@@ -46,26 +45,4 @@ pub view Review() {
       "Hunt their young"
     }
   </button>
-}
-
-view Parents(record: Record) {
-  live parents = selection.parents(record.survival)
-  live eggs = selection.deal_eggs(record.survival)
-
-  <p>
-    if record.missed_count() >= fewest_parents {
-      "Every one that you missed becomes a parent."
-    } else {
-      "The {@parents.size} that lasted longest become parents."
-    }
-  </p>
-  <ul class="parents" class.many={@parents.size > 6} aria-label="Parents">
-    for parent in @parents {
-      <li class.missed={record.is_missed(parent)}>
-        <Cameo larva={game.scene.brood[parent]} wood={game.scene.trunk.wood} pixels={200}/>
-        <strong>{wording.fate(record.survival[parent])}</strong>
-        <small>"{@eggs.count(egg => egg == parent)} young"</small>
-      </li>
-    }
-  </ul>
 }
