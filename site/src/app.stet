@@ -20,8 +20,8 @@ claim before saved.allow_replacing(seen) {
     or (game.agrees_to_replace(seen) returned true and dialog.confirm returned true)
 }
 
-// The other two ways to get that right are each kept to their own button.
-claim never uses saved.take_up except [game.continue_saved]
+// The other two ways to get that right are each kept to their own buttons.
+claim never uses saved.take_up except [game.continue_saved, game.see_saved_report]
 claim never uses saved.keep_instead_of except [Review]
 
 type Shortcut = pause | resume
@@ -53,7 +53,7 @@ task show_top {
 
 view Page() {
   <main id="top" class="dark" on.keydown={run_shortcut(event)}>
-    if game.phase == :report { <Report season={game.season}/> } else { <Field/> }
+    if game.phase == :report { <Report season={game.season.at_latest_rematch()}/> } else { <Field/> }
     <dialog.ConfirmDialog/>
   </main>
 }

@@ -107,8 +107,28 @@ pub fn continue_saved() {
   go_on()
 }
 
+// The season of the report that's showing, if it was saved without a shape.
+var shapeless: Diary? = none
+
+pub fn see_saved_report() {
+  kept = saved.take_up()
+  @season = kept.season(frame_for_window(), saved.next_outing())
+  @shapeless = if kept.frame is none { kept } else { none }
+  @phase = :report
+}
+
+// Goes from a report to the next hunt. After a rematch, that's of a generation that's bred now.
+pub fn hunt_on() {
+  if @phase != :report { return }
+
+  // The window may have been turned since the report opened.
+  if @shapeless.take() is some(kept) { @season = kept.season(frame_for_window(), @season.setup.outing) }
+  if @season.next_round() is none { @season.breed_on() }
+  go_on()
+}
+
 pub fn go_on() {
-  if @phase is not (:title | :review) { return }
+  if @phase is not (:title | :review | :report) { return }
   if @season.next_round() is some(next) {
     @round = next
     @phase = :flying
@@ -119,6 +139,7 @@ pub fn go_on() {
 
 pub fn start_over() {
   @season = Season(Setup { ..@season.setup, frame: frame_for_window(), seed: fresh_seed() })
+  @shapeless = none
   show(practice_scene(@season.setup))
   @phase = :title
 }

@@ -25,6 +25,8 @@ table rematch_name(leg: Leg) -> Str {
   :third  => "Third rematch"
 }
 
+pub fn continue_to(round: Round) -> Text { "Continue: {round_name(round)}" }
+
 pub fn season_name(diary: Diary) -> Text {
   next = diary.next_round() else return "a finished {diary.wood.name} season"
   article = if diary.wood == :oak { "an" } else { "a" }

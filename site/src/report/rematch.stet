@@ -5,6 +5,7 @@ import ../rules/season { Season }
 import ../rules/verdict
 import ../views/portrait { Cameo }
 import ../wording
+import ./onward { Onward }
 
 pub view Rematch(season: Season) {
   live leg = season.leg
@@ -31,6 +32,7 @@ pub view Rematch(season: Season) {
       <p class="muted">
         "A larva that you missed counts as {time_limit / 1000} seconds, though it might have lasted longer."
       </p>
+      <Onward/>
     </div>
     <ol class="bouts">
       <Bout season={season} round={0} label="Generation 1, at first sight"/>

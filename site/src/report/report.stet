@@ -1,4 +1,4 @@
-// The last screen, which is about a finished season.
+// The last screen, which is about a season as it was after a rematch.
 import ../game
 import ../rules/season { Season }
 import ./changes { Changes }

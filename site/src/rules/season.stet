@@ -121,6 +121,18 @@ pub fn Season.breed_on(edit self) {
   @leg = rounds.leg_of(@records.size)
 }
 
+// The season as it was when its latest rematch ended, which is what the report is about.
+pub fn Season.at_latest_rematch(self) -> Season {
+  require @records.size > Leg.first.rematch
+  claim result.next_round() is none and result.setup == @setup
+  claim result.records == @records[..result.records.size]
+  claim every hunts in result.records.size + 1..=@records.size { not rounds.is_finished(hunts) }
+  claim every generation, brood in result.broods { identical(@broods[generation], brood) }
+
+  leg = if @next_round() is none { @leg } else { rounds.leg_of(@leg.first_round - 1) }
+  Season { setup: @setup, leg, broods: @broods[..leg.generations], records: @records[..=leg.rematch] }
+}
+
 fn breed(seed: u32, generation: Int, elders: Brood, survival: Survival) -> Brood {
   claim descends(result, elders, survival, heredity_of(generation))
 

@@ -3,7 +3,7 @@ import ../game
 import ../rules/disguise { Disguise }
 import ../rules/hunt { time_limit, wrong_peck_step }
 import ../rules/layout { brood_size }
-import ../rules/rounds { Leg }
+import ../rules/rounds { Leg, most_generations }
 import ../rules/season { Larva }
 import ../rules/trunk { Wood }
 import ../saved
@@ -49,17 +49,16 @@ pub view Title() {
     <sound.Switch/>
   </div>
   <button class="primary large" on.click={game.begin()}>"Start hunting"</button>
-  if not saved.diary.records.is_empty() {
-    <button on.click={game.continue_saved()}>
-      if saved.diary.next_round() is some(round) {
-        "Continue: {wording.round_name(round)}"
-      } else {
-        "See your last family tree"
-      }
-    </button>
+  if not saved.diary.records.is_empty() and saved.diary.next_round() is some(round) {
+    <button on.click={game.continue_saved()}>{wording.continue_to(round)}</button>
+  }
+  if saved.diary.records.size > Leg.first.rematch {
+    <button on.click={game.see_saved_report()}>"See your last family tree"</button>
   }
   <p class="muted rules">
     "{Leg.first.generations} generations of {brood_size} larvae, {time_limit / 1000} seconds a hunt."
+    <br/>
+    "Then you can go on to {Leg.second.generations} generations, and to {most_generations}."
     <br/>
     "Wrong pecks cost {wrong_peck_step / 1000} seconds, then more and more."
   </p>

@@ -109,3 +109,10 @@ test "the second half of a double click doesn't choose Replace it, which appears
   wait(2s)
   expect tab.count(css(".hud")) == 0 and tab.is_visible("Replace it")
 }
+
+test "the small print says how far a season can go" {
+  set_time_limit(2m)
+  tab = helpers.open_game()
+  expect tab.has_text(css(".rules"), "6 generations of 12 larvae, 30 seconds a hunt.")
+  expect tab.has_text(css(".rules"), "Then you can go on to 10 generations, and to 14.")
+}

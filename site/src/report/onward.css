@@ -1,0 +1,11 @@
+.onward {
+  display: grid;
+  grid-template-columns: minmax(0, 1fr);
+  gap: 0.8rem;
+  padding-top: 1rem;
+  border-top: 1px solid var(--line);
+}
+
+button {
+  justify-self: start;
+}
