@@ -6,6 +6,7 @@ import ../rules/verdict
 import ../views/portrait { Cameo }
 import ../wording
 import ./onward { Onward }
+import ./verdicts { Verdicts }
 
 pub view Rematch(season: Season) {
   live leg = season.leg
@@ -39,6 +40,7 @@ pub view Rematch(season: Season) {
       <Bout season={season} round={@leg.rematch - 1} label="Generation {@leg.generations}"/>
       <Bout season={season} round={@leg.rematch} label="Generation 1, in the {@rematch_name}"/>
     </ol>
+    if @leg != :first { <Verdicts season={season}/> }
   </section>
 }
 
