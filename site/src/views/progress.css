@@ -1,10 +1,12 @@
 .progress {
+  container-type: inline-size;
   display: grid;
   gap: 0.5rem;
 }
 
+/* The longest name, "Second rematch", has to fit beside the clock. */
 h1 {
-  font-size: clamp(1.2rem, 4.4vh, 2.1rem);
+  font-size: min(clamp(1.2rem, 4.4vh, 2.1rem), 13.5cqw);
   white-space: nowrap;
 }
 
