@@ -2,12 +2,18 @@
   display: grid;
   grid-template-columns: minmax(0, 1fr) 19rem;
   gap: 1rem 2rem;
-  align-items: center;
+  align-items: start;
+}
+
+.picked {
+  position: sticky;
+  top: 1rem;
+  scroll-margin: 0.5rem;
 }
 
 .tree {
   position: relative;
-  margin-left: 1.2rem;
+  margin-left: 1.7rem;
 }
 
 svg {
@@ -38,7 +44,7 @@ path.in-line {
 
 .numeral {
   position: absolute;
-  left: -1.2rem;
+  left: -1.7rem;
   color: var(--muted-foreground);
 }
 
@@ -50,6 +56,7 @@ label {
   padding: 0;
   border-radius: 50%;
   transition: scale 0.15s;
+  scroll-margin: 1rem;
 }
 
 label:hover {
@@ -80,6 +87,13 @@ label:has(:focus-visible) {
 }
 
 @media (max-width: 900px) {
-  .family { grid-template-columns: minmax(0, 1fr); }
   .generation { aspect-ratio: 6; }
+}
+
+/* With no room beside the tree, the close-up sticks to the foot of the window, and a larva that's
+   picked is scrolled clear of it. */
+@media (max-width: 640px), (max-width: 900px) and (orientation: portrait) {
+  .family { display: block; }
+  .picked { top: auto; bottom: 0.5rem; max-width: 26rem; margin: 0.5rem 0 0 1.7rem; }
+  label { scroll-margin-bottom: 16.5rem; }
 }

@@ -39,7 +39,7 @@ pub view Family(season: Season) {
           </div>
         }
       </div>
-      <Specimen season={season} line={@line}/>
+      <div id="picked" class="picked"><Specimen season={season} line={@line}/></div>
     </div>
   </section>
 }
@@ -47,11 +47,35 @@ pub view Family(season: Season) {
 view Node(season: Season, member: Member, is_in_line: Bool, is_picked: Bool, on.pick) {
   live record = season.record_of(member.generation)
   live name = "{wording.generation_name(member.generation)}, larva {member.number + 1}"
+  live id: HtmlName = "larva-{member.generation}-{member.number}"
 
-  <label class.ringed={@record.is_missed(member.number)} class.in-line={is_in_line}>
-    <input type="radio" name="larva" aria-label={@name} checked={is_picked} on.change={on.pick()}/>
+  // Coming back to the larva that's already picked is no change, but it still has to be shown.
+  fn pick() {
+    on.pick()
+    bring_on_screen(@id)
+  }
+
+  <label id={@id} class.ringed={@record.is_missed(member.number)} class.in-line={is_in_line}>
+    <input
+      type="radio"
+      name="larva"
+      aria-label={@name}
+      checked={is_picked}
+      on.change={pick()}
+      on.click={pick()}
+      on.keyup={if event.key is "Tab" | " " { pick() }}
+    />
     <Cameo larva={season.broods[member.generation][member.number]} wood={season.setup.wood}/>
   </label>
+}
+
+// The close-up sticks to the window, but only while enough of the tree is in it.
+action bring_on_screen(node: HtmlName) {
+  restart if running
+
+  await next_draw()
+  Window.scroll_into_view(node)
+  Window.scroll_into_view("picked")
 }
 
 // In this drawing, each larva has a square that's two units wide.

@@ -16,6 +16,7 @@
   display: grid;
   align-content: space-around;
   gap: 1.2rem;
+  max-height: 22rem;
   margin: 0;
   padding: 0;
   list-style: none;
@@ -38,4 +39,12 @@ li {
 
 li:first-child .bar {
   --bar-color: var(--missed);
+}
+
+/* A phone needs all of its width for "Second rematch" and three figures. */
+@media (max-width: 430px) {
+  .chapter :global(:is(th, td)) {
+    padding-inline: 0.2rem;
+    font-size: min(0.875rem, 3.8vw);
+  }
 }

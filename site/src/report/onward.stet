@@ -13,6 +13,7 @@ pub view Onward() {
     } else if @season.leg.next() is none {
       <p>"Fourteen generations is the most that a season can have."</p>
     } else {
+      <h2>"Go on from generation {@newest + 1}"</h2>
       <Parents
         brood={@season.broods[@newest]}
         record={@season.record_of(@newest)}
