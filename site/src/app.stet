@@ -53,7 +53,11 @@ task show_top {
 
 view Page() {
   <main id="top" class="dark" on.keydown={run_shortcut(event)}>
-    if game.phase == :report { <Report season={game.season.at_latest_rematch()}/> } else { <Field/> }
+    if game.phase == :report {
+      <Report season={game.season.at_latest_rematch()}/>
+    } else {
+      <Field/>
+    }
     <dialog.ConfirmDialog/>
   </main>
 }

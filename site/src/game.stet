@@ -122,7 +122,10 @@ pub fn hunt_on() {
   if @phase != :report { return }
 
   // The window may have been turned since the report opened.
-  if @shapeless.take() is some(kept) { @season = kept.season(frame_for_window(), @season.setup.outing) }
+  if @shapeless.take() is some(kept) {
+    @season = kept.season(frame_for_window(), @season.setup.outing)
+  }
+
   if @season.next_round() is none { @season.breed_on() }
   go_on()
 }

@@ -79,8 +79,14 @@ pub fn Diary.next_round(self) -> Round? {
 }
 
 pub fn Diary.season(self, window: Frame, outing: u32) -> Season {
-  var season = Season(Setup { wood: @wood, frame: @frame else window, seed: @seed, outing })
-  for record in @records {
+  claim result.setup == Setup { wood: @wood, frame: @frame else window, seed: @seed, outing }
+  claim result.records == @records
+
+  setup = Setup { wood: @wood, frame: @frame else window, seed: @seed, outing }
+  var season = Season(setup)
+  for round, record in @records {
+    invariant season.records == @records[..round] and season.setup == setup
+
     if season.next_round() is none { season.breed_on() }
     season.add(record)
   }

@@ -67,11 +67,23 @@ pub type Season {
       heredity_of(young),
     )
   }
+  // Nothing else goes into a brood, so a reload gives the same one.
+  claim identical(@broods[0], founders_of(@setup.seed))
+  claim every young in 1..@broods.size {
+    identical(
+      @broods[young],
+      breed(@setup.seed, young, @broods[young - 1], @records[round_of(young - 1)].survival),
+    )
+  }
 
 pub fn Season.new(setup: Setup) -> Season {
   claim result.records.is_empty() and result.setup == setup
 
-  var rng = chance(setup.seed, :hatching, 0)
+  Season { setup, leg: :first, broods: [founders_of(setup.seed)], records: [] }
+}
+
+fn founders_of(seed: u32) -> Brood {
+  var rng = chance(seed, :hatching, 0)
   var founders = List<Larva>()
   for number in 0..brood_size {
     founders.push(Larva {
@@ -83,7 +95,7 @@ pub fn Season.new(setup: Setup) -> Season {
 
   // Spare eggs go to the earlier of two larvae that tie, so the order mustn't follow any trait.
   rng.shuffle(edit founders)
-  Season { setup, leg: :first, broods: [founders], records: [] }
+  founders
 }
 
 // The round that's still to be hunted, or none once the season is finished.
@@ -130,7 +142,12 @@ pub fn Season.at_latest_rematch(self) -> Season {
   claim every generation, brood in result.broods { identical(@broods[generation], brood) }
 
   leg = if @next_round() is none { @leg } else { rounds.leg_of(@leg.first_round - 1) }
-  Season { setup: @setup, leg, broods: @broods[..leg.generations], records: @records[..=leg.rematch] }
+  Season {
+    setup: @setup,
+    leg,
+    broods: @broods[..leg.generations],
+    records: @records[..=leg.rematch],
+  }
 }
 
 fn breed(seed: u32, generation: Int, elders: Brood, survival: Survival) -> Brood {
@@ -147,6 +164,28 @@ fn breed(seed: u32, generation: Int, elders: Brood, survival: Survival) -> Brood
   }
 
   young
+}
+
+// Two seasons of one tree have the same larvae for as long as the generations' own hunts went the
+// same way. So no rematch affects a larva, and nor does any later hunt, even after a reload.
+pub proof fn only_earlier_generations_count(a: Season, b: Season, generation: Int) {
+  require a.setup.seed == b.setup.seed, 0 <= generation < min(a.broods.size, b.broods.size)
+  require every round in 0..min(round_of(generation), min(a.records.size, b.records.size)) {
+    round is 6 | 11 | 16 or identical(a.records[round].survival, b.records[round].survival)
+  }
+
+  claim identical(a.broods[generation], b.broods[generation])
+
+  if generation > 0 { only_earlier_generations_count(a, b, generation - 1) }
+}
+
+// From generation 7 on, a good disguise is never lost in one step.
+pub proof fn later_young_stay_close(season: Season, generation: Int, number: Int) {
+  require 7 <= generation + 1 <= season.broods.size, 0 <= number < 12
+
+  spec child = season.broods[generation][number]
+  claim child.parent is some(parent)
+    and child.disguise.resembles(season.broods[generation - 1][parent].disguise, :close)
 }
 
 // All that there is to see in one round.
@@ -173,6 +212,17 @@ fn stretch(outing: u32, round: Round) -> Int {
   leg = rounds.leg_of(round)
   (outings, longest_leg) = (Int(u32.max_value()) + 1, Leg.first.rematch + 1)
   (Int(leg) * outings + outing) * longest_leg + round - leg.first_round
+}
+
+pub proof fn no_stretch_is_numbered_twice(
+  outing: u32,
+  round: Round,
+  other_outing: u32,
+  other_round: Round,
+) {
+  claim if stretch(outing, round) == stretch(other_outing, other_round) {
+    outing == other_outing and round == other_round
+  }
 }
 
 type Purpose = hatching | scenery
