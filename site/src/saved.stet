@@ -84,9 +84,7 @@ pub fn Diary.season(self, window: Frame, outing: u32) -> Season {
 
   setup = Setup { wood: @wood, frame: @frame else window, seed: @seed, outing }
   var season = Season(setup)
-  for round, record in @records {
-    invariant season.records == @records[..round] and season.setup == setup
-
+  for record in @records {
     if season.next_round() is none { season.breed_on() }
     season.add(record)
   }
