@@ -173,8 +173,18 @@ task keep_time {
   }
 }
 
+var last_practice_peck = Clock.monotonic()
+
+// Nothing counts frames on the first screen, so a peck there catches up on the time since the last.
+fn keep_practice_time() {
+  now = Clock.monotonic()
+  @hunt.wait_off_the_clock((now - @last_practice_peck).ms())
+  @last_practice_peck = now
+}
+
 pub fn peck(point: Spot) {
   if @phase is not (:title | :hunting) { return }
+  if @phase == :title { keep_practice_time() }
   outcome = @hunt.peck(point)
   match outcome {
     :caught(_) => sound.chirp(@hunt.caught_count())
@@ -185,8 +195,8 @@ pub fn peck(point: Spot) {
   @pecks.push(Peck { number: (@pecks.last()?.number else 0) + 1, point, outcome })
   if @pecks.size > most_pecks_shown { _ = @pecks.remove(0) }
 
-  // Practice has no end, so the larvae just come back.
-  if @phase == :title and @hunt.is_over() { @hunt = Hunt(@scene.layout) }
+  // Practice has no end, so the larvae just come back. That can happen within a double click.
+  if @phase == :title and @hunt.is_over() { @hunt = Hunt(@scene.layout, burst: @hunt.burst) }
   finish_if_over()
 }
 

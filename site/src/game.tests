@@ -1,5 +1,7 @@
 import test_tabs { BrowserTab, css, open_blank_tab, wait }
-import ./helpers { bare_bark, color_at, first_spots, open_game, start_hunt, time_left }
+import ./helpers {
+  bare_bark, color_at, first_spots, open_game, other_bare_bark, start_hunt, time_left,
+}
 
 with test_tabs
 
@@ -12,7 +14,7 @@ test "the clock counts down, a catch is free, and wrong pecks cost two seconds a
   helpers.peck(tab, first_spots[5])
   expect time_left(tab) == "26.9 s" and tab.texts(css(".tally")) == ["1 of 12 caught"]
   helpers.peck(tab, bare_bark)
-  helpers.peck(tab, bare_bark)
+  helpers.peck(tab, other_bare_bark)
   expect time_left(tab) == "20.9 s" and tab.is_visible("2 wrong, −6 s")
   expect tab.texts(css(".cost")) == ["−2 s", "−4 s"]
   expect tab.count(css(".crop canvas")) == 1
@@ -47,6 +49,36 @@ test "practice pecks don't count in the first hunt" {
   helpers.peck(tab, bare_bark)
   start_hunt(tab)
   expect time_left(tab) == "29.9 s" and tab.texts(css(".tally")) == ["0 of 12 caught"]
+}
+
+test "in practice too, a second half is free for just under half a second" {
+  set_time_limit(2m)
+  tab = open_game()
+  helpers.peck(tab, bare_bark)
+  wait(499ms)
+  helpers.peck(tab, bare_bark)
+  expect tab.texts(css(".cost")) == ["−2 s"]
+  wait(500ms)
+  helpers.peck(tab, bare_bark)
+  expect tab.texts(css(".cost")) == ["−2 s", "−4 s"]
+
+  // Practice still has no time limit, which would start the prices again.
+  wait(1m)
+  helpers.peck(tab, bare_bark)
+  expect tab.texts(css(".cost")) == ["−2 s", "−4 s", "−6 s"]
+}
+
+test "a second half is free even when the first made the practice start again" {
+  set_time_limit(2m)
+  tab = open_game()
+  for _ in 0..6 {
+    helpers.peck(tab, bare_bark)
+    wait(200ms)
+    helpers.peck(tab, bare_bark)
+    wait(1s)
+  }
+
+  expect tab.texts(css(".cost")) == ["−2 s", "−4 s", "−6 s", "−8 s", "−10 s", "−2 s"]
 }
 
 test "every larva is drawn where a peck takes it, and the last one ends the hunt" {
@@ -229,7 +261,7 @@ test "a wrong peck that uses up the clock ends the hunt, which is recorded once"
   helpers.peck(tab, first_spots[3])
 
   // The clock's own task is running too, and would also end the hunt.
-  for _ in 0..7 { helpers.peck(tab, bare_bark) }
+  for turn in 0..7 { helpers.peck(tab, [bare_bark, other_bare_bark][turn % 2]) }
   helpers.peck(tab, first_spots[4])
   expect tab.is_visible("1 of 12 caught") and tab.is_visible("5 wrong, −30 s")
   wait(2s)

@@ -52,6 +52,7 @@ pub fn color_at(tab: BrowserTab, spot: Spot) -> TestColor {
 
 // No larva can reach this far into the margin.
 pub const bare_bark = Spot { x: 20, y: 20 }
+pub const other_bare_bark = Spot { x: 20, y: 60 }
 
 // Pecks these larvae, one each `pace`, gives up on any others, and waits for the review. The clock
 // has run for a tenth of a second already.

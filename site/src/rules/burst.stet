@@ -37,7 +37,7 @@ pub fn Burst.is_continued_by(self, point: Spot) -> Bool {
   @time_left > 0 and @points.all(earlier => are_close(earlier, point))
 }
 
-pub fn Burst.after_peck(self, point: Spot) -> Burst {
+pub fn Burst.after_peck(take self, point: Spot) -> Burst {
   claim result.time_left == 500
   claim if @is_continued_by(point) {
     result.points == @points + [point]
@@ -49,7 +49,7 @@ pub fn Burst.after_peck(self, point: Spot) -> Burst {
   Burst { points: @points + [point], time_left: double_click_time }
 }
 
-pub fn Burst.after_wait(self, time: Size) -> Burst {
+pub fn Burst.after_wait(take self, time: Size) -> Burst {
   claim result.points == @points and result.time_left == max(@time_left - time, 0)
 
   Burst { points: @points, time_left: max(@time_left - time, 0) }

@@ -1,4 +1,5 @@
 // One hunt for one brood. Times are in milliseconds on the hunt's own clock.
+import ./burst { Burst }
 import ./layout { Layout, Spot, brood_size }
 
 pub const time_limit = 30_000
@@ -7,7 +8,7 @@ pub const time_limit = 30_000
 // beat looking once a brood had gathered in a place as small as the moss.
 pub const wrong_peck_step = 2000
 
-// The second half of a double click lands where a larva has just been, and isn't held against you.
+// A peck anywhere on a larva that you've only just caught isn't held against you.
 const swallowing_time = 500
 
 pub type Time = Int where 0 <= it <= time_limit
@@ -23,6 +24,7 @@ pub type Hunt {
   pub readonly clock: Time,
   pub readonly survival: Survival,
   pub readonly wrong_pecks: Size,
+  pub readonly burst: Burst,
 }
   // However fast you peck, the clock has charged you for every wrong one, and it runs out long
   // before you could cover the trunk.
@@ -30,11 +32,12 @@ pub type Hunt {
   claim [0, 2000, 6000, 12_000, 20_000, 30_000][@wrong_pecks] <= @clock
   claim every time in @survival { time <= @clock or time == time_limit }
 
-pub fn Hunt.new(take layout: Layout) -> Hunt {
+pub fn Hunt.new(take layout: Layout, take burst: Burst = Burst()) -> Hunt {
   claim identical(result.layout, layout) and result.clock == 0 and result.wrong_pecks == 0
   claim every time in result.survival { time == 30_000 }
+  claim identical(result.burst, burst)
 
-  Hunt { layout, clock: 0, survival: List.filled(brood_size, time_limit), wrong_pecks: 0 }
+  Hunt { layout, clock: 0, survival: List.filled(brood_size, time_limit), wrong_pecks: 0, burst }
 }
 
 pub fn Hunt.is_hiding(self, larva: Int) -> Bool {
@@ -68,9 +71,23 @@ pub fn Hunt.is_over(self) -> Bool {
 }
 
 pub fn Hunt.wait(edit self, time: Time) {
-  claim identical(self, Hunt { ..old self, clock: min(old @clock + time, time_limit) })
+  claim identical(self, Hunt {
+    ..old self,
+    clock: min(old @clock + time, time_limit),
+    burst: @burst,
+  })
+
+  claim identical(@burst, (old @burst).after_wait(time))
 
   @clock = min(@clock + time, time_limit)
+  @wait_off_the_clock(time)
+}
+
+// In practice the clock doesn't run, but the time for a double click still runs out.
+pub fn Hunt.wait_off_the_clock(edit self, time: Size) {
+  claim identical(self, Hunt { ..old self, burst: (old @burst).after_wait(time) })
+
+  @burst = @burst.after_wait(time)
 }
 
 pub fn Hunt.peck(edit self, point: Spot) -> Outcome {
@@ -85,15 +102,19 @@ pub fn Hunt.peck(edit self, point: Spot) -> Outcome {
       and @survival[larva] == (if is_taken { before.clock } else { before.survival[larva] })
   }
 
-  // The only free peck that catches nothing is the second half of a double click.
-  spec is_double_click = any larva, spot in before.layout.spots {
+  // A peck that catches nothing is free only as the second half of a double click, or on a larva
+  // that's only just been caught.
+  spec is_second_half = before.burst.is_continued_by(point)
+  spec is_swallowing = any larva, spot in before.layout.spots {
     spot.reaches(point) and 0 <= before.clock - before.survival[larva] < 500
   }
 
-  claim (result == :ignored) == (before.is_over() or is_double_click)
+  claim (result == :ignored)
+    == (before.is_over() or is_swallowing or (is_second_half and result is not :caught(_)))
 
-  // A peck at no larva is wrong. That costs time, and no other peck does.
-  claim if not before.is_over() and not @layout.spots.any(spot => spot.reaches(point)) {
+  // Any other peck at no larva is wrong. That costs time, and no other peck does.
+  claim if not (before.is_over() or is_second_half)
+      and not @layout.spots.any(spot => spot.reaches(point)) {
     result is :wrong(_)
   }
 
@@ -105,16 +126,27 @@ pub fn Hunt.peck(edit self, point: Spot) -> Outcome {
     @clock == before.clock and @wrong_pecks == before.wrong_pecks
   }
 
+  // What a wrong peck is charged takes nothing from the time for its second half.
+  claim if result is :caught(_) {
+    identical(@burst, Burst.starting_at(point))
+  } else if not before.is_over() {
+    identical(@burst, before.burst.after_peck(point))
+  }
+
   if @is_over() { return :ignored }
+  is_forgiven = @burst.is_continued_by(point)
+  @burst = @burst.after_peck(point)
   if @layout.larva_at(point) is some(larva) {
     if @is_hiding(larva) {
       @survival[larva] = @clock
+      @burst = Burst.starting_at(point)
       return :caught(larva)
     }
 
     if @clock - @survival[larva] < swallowing_time { return :ignored }
   }
 
+  if is_forgiven { return :ignored }
   @wrong_pecks += 1
   cost = @wrong_pecks * wrong_peck_step
   @clock = min(@clock + cost, time_limit)

@@ -15,11 +15,13 @@ test "a larva's survival time includes the cost of the wrong pecks before it" {
   expect hunt.caught_count() == 2 and hunt.wrong_pecks == 1 and not hunt.is_over()
 }
 
-test "a double click is forgiven, but going back to an eaten larva is a wrong peck" {
+test "a peck on a larva that was just caught is ignored, but going back to it is a wrong peck" {
   var hunt = Hunt(Layout(:wide))
   expect hunt.peck(larva(0)) == :caught(0)
   hunt.wait(499)
-  expect hunt.peck(larva(0)) == :ignored
+
+  // This is at the larva's edge, so that the next peck isn't its second half.
+  expect hunt.peck(Spot { ..larva(0), x: 300 }) == :ignored
   hunt.wait(1)
   expect hunt.peck(larva(0)) == :wrong(2000)
   expect hunt.survival[0] == 0 and hunt.clock == 2500
@@ -44,4 +46,40 @@ test "each wrong peck costs more, even after a catch, and five use up the whole 
   }
 
   expect hunt.is_over() and hunt.peck(larva(0)) == :ignored
+}
+
+test "a thumb that bounces again and again is charged once, unless it stops for half a second" {
+  var hunt = Hunt(Layout(:wide))
+  expect hunt.peck(bare_bark) == :wrong(2000)
+  for (x, y) in [(105, 103), (98, 104), (100, 100)] {
+    hunt.wait(300)
+    expect hunt.peck(Spot { x, y }) == :ignored
+  }
+
+  hunt.wait(500)
+  expect hunt.peck(bare_bark) == :wrong(4000) and hunt.clock == 7400
+}
+
+test "sweeping the trunk in steps of 12 is charged for every other step" {
+  var hunt = Hunt(Layout(:wide))
+  for step in 0..9 {
+    expected: Outcome = if step % 2 == 0 { :wrong(2000 + 1000 * step) } else { :ignored }
+    expect hunt.peck(Spot { x: 100, y: 100 + 12 * step }) == expected
+    hunt.wait(100)
+  }
+
+  expect hunt.is_over()
+}
+
+test "a second half that catches a larva may have a second half of its own" {
+  var hunt = Hunt(Layout(:wide))
+  expect hunt.peck(Spot { x: 304, y: 70 }) == :wrong(2000)
+  expect hunt.peck(Spot { x: 304, y: 80 }) == :caught(0)
+  expect hunt.peck(Spot { x: 304, y: 90 }) == :ignored
+}
+
+test "the two halves of a double click can catch two neighbors" {
+  var hunt = Hunt(Layout(:wide))
+  expect hunt.peck(Spot { x: 280, y: 103 }) == :caught(0)
+  expect hunt.peck(Spot { x: 280, y: 113 }) == :caught(1)
 }
