@@ -84,12 +84,24 @@ test "blind pecking loses to a slow look, even when it knows where the whole bro
   }
 }
 
+// The likeliest peck that would be forgiven as part of a double click, if any has a chance.
+fn best_free_peck(hunt: Hunt, likely: [Spot]) -> Spot? {
+  last = try hunt.burst.points.last()
+  nearby = likely.filter(spot => distance(spot, last) <= 36.0)
+  List
+    .filled_by(25 * 25, i => Spot { x: last.x + i % 25 - 12, y: last.y + i / 25 - 12 })
+    .filter(it => hunt.burst.is_continued_by(it) and nearby.any(spot => spot.reaches(it)))
+    .max_by(it => nearby.count(spot => spot.reaches(it)))
+}
+
 // This bird can't see the larvae either, but it knows exactly how they settle. `likely` has the
 // spots of many broods that it has imagined on this trunk, and it pecks where most of them lie.
-fn hunt_by_odds(layout: Layout, take likely: List<Spot>) -> Hunt {
+fn hunt_by_odds(layout: Layout, take likely: List<Spot>, double_clicks: Bool) -> Hunt {
   var hunt = Hunt(layout)
   while not hunt.is_over() {
-    point = likely[..min(likely.size, 100)].max_by(it => likely.count(spot => spot.reaches(it)))
+    free = if double_clicks { best_free_peck(hunt, likely) } else { none }
+    point = free
+      else likely[..min(likely.size, 100)].max_by(it => likely.count(spot => spot.reaches(it)))
       else break
     hunt.wait(200)
     if hunt.peck(point) is :caught(larva) {
@@ -103,11 +115,12 @@ fn hunt_by_odds(layout: Layout, take likely: List<Spot>) -> Hunt {
   hunt
 }
 
-// These are its best grounds. On them it does beat the careful bird's average survival, which is an
-// open question in README.md.
+// These are its best grounds. On them it does beat the careful bird's average survival, which is a
+// known limit in README.md.
 test "even a blind bird that knows the odds of every spot catches fewer than a slow look" {
   set_time_limit(4m)
   (wood, place) = each((Wood.oak, Place.moss), (Wood.birch, Place.crack))
+  (double_clicks, most_catches) = each((false, 6), (true, 7))
   likings = List.filled(brood_size, place)
   var catches = 0, rng = random.new(1)
   for seed in 0..hunts / 5 {
@@ -115,9 +128,9 @@ test "even a blind bird that knows the odds of every spot catches fewer than a s
     var likely = List<Spot>()
     for _ in 0..60 { likely.extend(trunk.settle(likings, edit rng).spots) }
     for _ in 0..5 {
-      catches += hunt_by_odds(trunk.settle(likings, edit rng), likely).caught_count()
+      catches += hunt_by_odds(trunk.settle(likings, edit rng), likely, double_clicks).caught_count()
     }
   }
 
-  expect catches < 6 * hunts
+  expect catches < most_catches * hunts
 }
