@@ -3,6 +3,7 @@ import widgets/dialog
 import widgets/shortcuts
 import ./game
 import ./report/report { Report }
+import ./rules/hunt { Hunt }
 import ./saved
 import ./sound
 import ./views/cover { ZoomNotice }
@@ -23,6 +24,10 @@ claim before saved.allow_replacing(seen) {
 // The other two ways to get that right are each kept to their own buttons.
 claim never uses saved.take_up except [game.continue_saved, game.see_saved_report]
 claim never uses saved.keep_instead_of except [Review]
+
+// A free peck makes no sound.
+claim before sound.knock() { Hunt.peck returned :wrong(_) }
+claim before sound.chirp(_) { Hunt.peck returned :caught(_) }
 
 type Shortcut = pause | resume
 

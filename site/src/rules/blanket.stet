@@ -41,7 +41,14 @@ spec fn raced(start: Hunt, moves: [Move]) -> Rivals {
 }
 
 pub proof fn wrong_pecks_never_pay(start: Hunt, moves: [Move]) {
-  claim careful_is_ahead(raced(start, moves))
+  // A burst keeps its pecks in a list, which has room for only so many trillions.
+  spec most_pecks = start.burst.points.size + moves.size
+
+  require most_pecks < 1 << 47
+
+  spec rivals = raced(start, moves)
+  claim careful_is_ahead(rivals)
+  claim max(rivals.hasty.burst.points.size, rivals.careful.burst.points.size) <= most_pecks
 
   if moves.size > 0 { wrong_pecks_never_pay(start, moves[..moves.size - 1]) }
 }

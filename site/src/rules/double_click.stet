@@ -1,0 +1,58 @@
+// The proofs that a double click is charged once, and that this can't be used to search the trunk
+// for free. None of this runs in the page.
+import ./burst { are_close }
+import ./hunt { Hunt, Time }
+import ./layout { Layout, Spot }
+
+pub data Click { looking: Time, point: Spot }
+
+fn after_looking(take hunt: Hunt, time: Time) -> Hunt {
+  hunt.wait(time)
+  hunt
+}
+
+fn after_click(take hunt: Hunt, click: Click) -> Hunt {
+  hunt.wait(click.looking)
+  _ = hunt.peck(click.point)
+  hunt
+}
+
+fn is_bare(layout: Layout, point: Spot) -> Bool { layout.larva_at(point) is none }
+
+// This leaves out only a pair that moves, and whose first half was already part of a double click.
+pub proof fn a_double_click_costs_what_a_single_does(hunt: Hunt, first: Click, second: Click) {
+  require second.looking < 500 and are_close(first.point, second.point)
+  require is_bare(hunt.layout, second.point)
+  require first.point == second.point
+    or not after_looking(hunt, first.looking).burst.is_continued_by(first.point)
+
+  spec single = after_looking(after_click(hunt, first), second.looking)
+  spec double = after_click(after_click(hunt, first), second)
+  claim double.clock == single.clock and double.wrong_pecks == single.wrong_pecks
+  claim double.survival == single.survival
+}
+
+// A hunt, and where its latest peck was that was either charged or on a larva.
+pub type Trail { hunt: Hunt, anchor: Spot? }
+  claim @hunt.is_over()
+    or @hunt.burst.points.is_empty()
+    or (@anchor is some(anchor) and @hunt.burst.points.has(anchor))
+
+pub fn Trail.new(take layout: Layout) -> Trail { Trail { hunt: Hunt(layout), anchor: none } }
+
+pub fn Trail.after(self, click: Click) -> Trail {
+  Trail {
+    hunt: after_click(@hunt, click),
+    anchor: if @is_free_miss(click) { @anchor } else { click.point },
+  }
+}
+
+fn Trail.is_free_miss(self, click: Click) -> Bool {
+  is_bare(@hunt.layout, click.point) and after_click(@hunt, click).wrong_pecks == @hunt.wrong_pecks
+}
+
+pub proof fn free_pecks_go_nowhere(trail: Trail, next: Click) {
+  claim if trail.is_free_miss(next) and not after_looking(trail.hunt, next.looking).is_over() {
+    trail.anchor is some(anchor) and are_close(anchor, next.point)
+  }
+}
