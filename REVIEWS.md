@@ -82,3 +82,67 @@ storage, damaged and cut-off saves, mangled links and the largest seed, and a pi
   replaced one of 12 hunts, leaving a copy only under the storage key `season.unread`.
 - **The window's size can sway the verdict.** A wide season's trunk is 903 pixels across at
   1280×800, and 390 on an upright phone. The rematch can be hunted at either size, with no warning.
+
+## 2027-01-09, a second look, at commit 35c6a58
+
+The code is the same as above, so bugs 1 to 7 stand, and I didn't try them again. I played the
+released build in headless Chromium, in real time, with a mouse, keys and emulated touch. I had no
+real phone.
+
+These were right:
+- The reports of 12 made-up seasons of 7 to 17 hunts, on all three woods, with many ties, all times
+  zero or all larvae missed. A separate model agreed with every larva's line, fate and ring, the
+  blind spots, and the averages of size and raggedness. No child drifted too far in those two.
+- The hunt, the review and picking from a tree of 14 generations, in 29 windows from 568×320 and
+  320×568 to 1920×950.
+- Coming back by Back or to a frozen tab after the save had changed, turning the phone during a
+  hunt, a long press, copying the link, muting, and the number of notes that a double click plays.
+- Each of 480,000 broods that all liked one place found room there, over every wood and shape.
+
+### Bugs, worst first
+
+**8. While a thumb that has slid rests beside the trunk, no tap catches anything.**
+- Input: in the first hunt of `?wood=oak&tree=7` on a 390×760 touch screen, put a thumb on the strip
+  under the trunk at pixel (30, 750), or on the panel at (150, 70). Slide it up 20 pixels, as when
+  shifting your grip, and leave it there. With another finger, tap the larvae at (439, 360),
+  (499, 238) and (256, 772).
+- Right: "3 of 12 caught", as when the thumb on the panel is still or has slid 8 pixels. TICKET.md
+  says that while a hunt is running, a peck on a hiding larva always catches it.
+- Seen: "0 of 12 caught", with the clock running and no message. Taps work again once the thumb
+  lifts, but the lost time counts toward the survival that chooses the parents.
+
+**9. A slow double click on "Keep hunting" costs 2 seconds.**
+- Input: pause the first hunt of `?wood=oak&tree=7` at 1280×800. Double-click the middle of "Keep
+  hunting", with 0.48 s between the presses, each held for 60 ms.
+- Right: the hunt goes on with no charge, as after one click. TICKET.md counts anything under half a
+  second as a double click, and game.tests has "a double click on Keep hunting isn't a wrong peck".
+- Seen: "1 wrong, −2 s", every time. So it is at 0.45 s with presses of 30 ms. At 0.40 s it's free.
+
+**10. After a wrong peck, a peck on a larva that you've only just caught is charged.**
+- Input: in the same hunt, peck (634, 338), which catches larva 2, then (650, 338), and then
+  (634, 338) again, all within 0.35 s, as a thumb might bounce on the larva's rim.
+- Right: "1 wrong, −2 s", for the middle peck. README.md says that a peck on a larva that you caught
+  under half a second ago is ignored, and lists that as proved.
+- Seen: "2 wrong, −6 s".
+
+**11. In practice, a peck where a larva was eaten can be free long afterward.**
+- Input: on the first screen of `?wood=oak&tree=7` at 1280×800, catch the larva at (631, 446). Wait
+  3 s, and peck there again.
+- Right: a "−2 s" mark, as the same two pecks on a larva give in a hunt. By README.md, the peck is
+  ignored for only half a second, and in practice that's real time.
+- Seen: no mark. After a wrong peck elsewhere, the same spot is charged.
+
+### Gaps, for the owner to decide
+
+- **On a phone, "Replace it" opens under the thumb that pressed "Start hunting".** With a season of
+  17 hunts saved, open `?wood=pine&tree=42` at 390×760, and tap pixel (296, 450) twice, 0.6 s apart.
+  The hunt starts, and 30 s later the old season is replaced, with no way back on the page. A copy
+  is left under the storage key `season.replaced`. A second tap within half a second is dropped, as
+  it should be, unless it lands about 30 pixels away. The two buttons also overlap at 390×844,
+  412×780 and 430×740.
+- **A browser that can't save gives the answers away.** README.md allows it to repeat a stretch.
+  With three hunts saved and the storage full, continue, give up and reload. Generation 4 comes back
+  with its larvae just where the review ringed them.
+- **A very short press of an arrow key doesn't move the ring.** Ten presses of 15 ms left it where
+  it was, and ten of 30 ms moved it 37 units. A finger is slower than that, but a keyboard on the
+  screen may not be. I didn't try one.
