@@ -1,6 +1,6 @@
 import test_tabs { BrowserTab, css, open_blank_tab, wait }
 import ./helpers {
-  bare_bark, color_at, first_spots, open_game, other_bare_bark, start_hunt, time_left,
+  bare_bark, color_at, first_spots, open_game, open_on_phone, other_bare_bark, start_hunt, time_left,
 }
 
 with test_tabs
@@ -189,15 +189,6 @@ test "a hunt never starts or goes on in a tab that's out of sight" {
   tab.show()
   wait(1s)
   expect tab.is_visible("Paused") and time_left(tab) == "30.0 s"
-}
-
-fn open_on_phone() -> BrowserTab {
-  tab = open_blank_tab()
-  tab.add_touch_screen()
-  tab.resize(360, 700)
-  tab.visit("/?tree=7")
-  tab.set_frame_rate(10)
-  tab
 }
 
 // In a test, a pinch's zoom lasts only while the fingers are down.

@@ -15,6 +15,16 @@ pub fn open_game() -> BrowserTab {
   tab
 }
 
+pub fn open_on_phone(width: Int = 360, height: Int = 700, diary: Diary? = none) -> BrowserTab {
+  tab = open_blank_tab()
+  tab.add_touch_screen()
+  tab.resize(width, height)
+  if diary is some(held) { tab.store(:local, "season", json.encode(held)) }
+  tab.visit("/?tree=7")
+  tab.set_frame_rate(10)
+  tab
+}
+
 // Presses the button that leads to a hunt, and waits for its clock to start.
 pub fn start_hunt(tab: BrowserTab, button: Str = "Start hunting") {
   tab.click(button)
@@ -27,7 +37,7 @@ pub fn time_left(tab: BrowserTab) -> Text { tab.texts(css("[role=timer]"))[0] }
 pub const founders: List<Larva> = Season(setup).broods[0]
 pub const first_spots: List<Spot> = Season(setup).scene(0).layout.spots
 
-fn on_screen(tab: BrowserTab, spot: Spot, frame: Frame) -> (F64, F64) {
+pub fn on_screen(tab: BrowserTab, spot: Spot, frame: Frame) -> (F64, F64) {
   scale = tab.bounding_box(css("#trunk")).width / F64(frame.width)
   (F64(spot.x) * scale, F64(spot.y) * scale)
 }

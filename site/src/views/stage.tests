@@ -1,4 +1,4 @@
-// Double clicks on the trunk of the first hunt.
+// Double clicks and taps on the trunk of the first hunt.
 import test_tabs { BrowserTab, css, wait }
 import ../helpers { first_spots, open_game, peck, start_hunt, time_left }
 
@@ -123,4 +123,20 @@ test "a pause takes nothing from the half second" {
   start_hunt(tab, "Keep hunting")
   peck(tab, flake)
   expect tab.is_visible("1 wrong, −2 s")
+}
+
+test "taps catch larvae while a thumb that has slid rests beside the trunk" {
+  set_time_limit(2m)
+  (x, y) = each((150.0, 70.0), (30.0, 750.0))
+  tab = helpers.open_on_phone(width: 390, height: 760)
+  start_hunt(tab)
+  tab.finger_down(css(".field"), x, y, finger: 2)
+  tab.finger_move(css(".field"), x, y - 20.0, finger: 2)
+  for spot in [Spot { x: 439, y: 360 }, Spot { x: 499, y: 238 }, Spot { x: 256, y: 772 }] {
+    helpers.tap(tab, spot, :tall)
+    wait(600ms)
+  }
+
+  tab.finger_up(finger: 2)
+  expect tab.texts(css(".tally > *")) == ["3 of 12 caught"]
 }
