@@ -1,6 +1,7 @@
 import test_tabs { BrowserTab, css, open_blank_tab, wait }
 import ./helpers {
-  bare_bark, color_at, first_spots, open_game, open_on_phone, other_bare_bark, start_hunt, time_left,
+  bare_bark, color_at, first_spots, open_game, open_on_phone, other_bare_bark, start_hunt,
+  time_left,
 }
 
 with test_tabs

@@ -10,6 +10,8 @@ pub fn Point.at_angle(angle: F64, distance: F64) -> Point {
   Point { x: angle.cos() * distance, y: angle.sin() * distance }
 }
 
+pub fn Point.distance_to(self, other: Point) -> F64 { (@x - other.x).hypot(@y - other.y) }
+
 // A canvas to paint on out of sight.
 pub fn new_sheet(width: Int, height: Int) -> Pen {
   canvas = document.create_element("canvas")

@@ -3,14 +3,11 @@ import browser
 import ../game
 import ../paint/backdrop { sharpness }
 import ../paint/picture
-import ../rules/layout { Spot }
 import ./aim
 import ./cover { Cover }
+import ./fingers
 import ./marks { Marks }
 import ./spotlights { Spotlights }
-
-// Where each finger came down. It pecks there only as it lifts, since it may be half of a pinch.
-var fingers = Map<Int, Spot>()
 
 pub view Stage() {
   live frame = game.scene.trunk.frame
@@ -35,9 +32,10 @@ pub view Stage() {
         on.keyup={aim.release(event)}
         on.blur={aim.release_all()}
         on.pointerdown={press(event)}
-        on.pointerup={if @fingers.swap_remove(event.id) is some(spot) { game.peck(spot) }}
-        on.pointercancel={_ = @fingers.swap_remove(event.id)}
-        on.mount={await keep_painted(element)}
+        on.mount={
+          fingers.listen_to(element)
+          await keep_painted(element)
+        }
       ></canvas>
       if game.phase is :over | :review { <Spotlights/> } else { <aim.Ring/> }
       <Marks/>
@@ -57,10 +55,9 @@ fn keep_painted(canvas: HTMLCanvasElement) {
 }
 
 fn press(event: PointerEvent) {
-  if event.button != 0 { return }
+  if event.button != 0 or event.touch { return }
   frame = game.scene.trunk.frame
   scale = F64(frame.width) / event.width
   aim.put_away()
-  spot = frame.nearest_spot(event.x * scale, event.y * scale)
-  if event.touch { @fingers[event.id] = spot } else { game.peck(spot) }
+  game.peck(frame.nearest_spot(event.x * scale, event.y * scale))
 }

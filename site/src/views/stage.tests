@@ -4,7 +4,7 @@ import random { Rng }
 import test_tabs { BrowserTab, css, wait }
 import ../helpers { first_spots, open_game, peck, start_hunt, time_left }
 import ../paint/pen { Point }
-import ../rules/layout { Frame }
+import ../rules/layout { Frame, Spot }
 import ../rules/season { Season, Setup }
 
 with test_tabs
