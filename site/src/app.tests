@@ -1,9 +1,11 @@
-import test_tabs { css, open_blank_tab, role, wait }
+import test_tabs { BrowserTab, css, open_blank_tab, role, wait }
 import ./helpers {
   bare_bark, color_at, open_game, open_report, peck, setup, start_hunt, steady_season,
 }
+import ./rules/hunt { Time }
 import ./rules/layout { Frame, Spot, margin }
-import ./rules/season { Season, Setup }
+import ./rules/season { Record, Season, Setup }
+import ./saved { Diary }
 
 with test_tabs
 
@@ -107,4 +109,56 @@ test "the page survives random use" {
   tab = open_game()
   start_hunt(tab)
   tab.run_random_steps(30)
+}
+
+fn tall_season(hunts: Int) -> Diary {
+  survival: List<Time> = List.filled_by(12, i => if i == 11 { 30_000 } else { 1000 * (i + 1) })
+  Diary { frame: :tall, seed: 7, records: List.filled(hunts, Record { survival, wrong_pecks: 0 }) }
+}
+
+// Presses a pixel of the window, whatever is there.
+fn press_at(tab: BrowserTab, x: F64, y: F64, by_finger: Bool) {
+  page = tab.bounding_box(css("html"))
+  if by_finger {
+    tab.finger_down(css("html"), x - page.x, y - page.y)
+    tab.finger_up()
+  } else {
+    tab.point_at(css("html"), x - page.x, y - page.y)
+    tab.pointer_down()
+    tab.pointer_up()
+  }
+}
+
+fn middle_of(tab: BrowserTab, button: Str) -> (F64, F64) {
+  tab.hover(button)  // This brings it onto the screen.
+  box = tab.bounding_box(button)
+  (box.x + box.width / 2.0, box.y + box.height / 2.0)
+}
+
+test "a double tap on See your last family tree shows the report, and starts no hunt" {
+  set_time_limit(2m)
+  (height, by_finger) = each((844, true), (760, true), (844, false))
+  tab = helpers.open_on_phone(width: 390, height: height, diary: tall_season(7))
+  (x, y) = middle_of(tab, "See your last family tree")
+  press_at(tab, x, y, by_finger)
+  wait(200ms)
+  press_at(tab, x, y, by_finger)
+  expect tab.is_visible("The family tree")
+  wait(35s)
+  expect tab.is_visible("The family tree") and helpers.kept(tab) == tall_season(7)
+  tab.tap("Breed four more generations")
+  expect tab.texts(css("h1")) == ["Generation 7"]
+}
+
+test "a slow double click on Keep hunting goes on with no charge" {
+  set_time_limit(2m)
+  tab = open_game()
+  start_hunt(tab)
+  tab.click("Pause")
+  (x, y) = middle_of(tab, "Keep hunting")
+  press_at(tab, x, y, false)
+  wait(480ms)
+  press_at(tab, x, y, false)
+  wait(1s)
+  expect tab.is_enabled("Pause") and tab.texts(css(".tally > *")) == ["0 of 12 caught"]
 }
