@@ -7,6 +7,7 @@ import ./rules/hunt { Hunt }
 import ./saved
 import ./sound
 import ./views/cover { ZoomNotice }
+import ./views/double_press
 import ./views/hud { Hud }
 import ./views/review { Review }
 import ./views/stage { Stage }
@@ -57,7 +58,7 @@ task show_top {
 }
 
 view Page() {
-  <main id="top" class="dark" on.keydown={run_shortcut(event)}>
+  <main id="top" class="dark" on.keydown={run_shortcut(event)} on.mount={double_press.guard()}>
     if game.phase == :report {
       <Report season={game.season.at_latest_rematch()}/>
     } else {

@@ -2,6 +2,7 @@
 import browser
 import router
 import widgets/dialog
+import ./rules/burst { double_click_time }
 import ./rules/hunt { Hunt, Outcome, time_limit }
 import ./rules/layout { Frame, Spot }
 import ./rules/rounds { Round }
@@ -227,11 +228,12 @@ pub fn pause() {
   if @phase == :hunting { @phase = :paused }
 }
 
-// The short wait keeps the second half of a double click from landing on the trunk.
+// The second half of a double click does nothing, so the clock doesn't run while one can still
+// come.
 pub action resume() {
   skip if running
 
-  await sleep(400ms)
+  await sleep(Duration.from_ms(double_click_time))
   if @phase == :paused and is_in_full_view() { @phase = :hunting }
 }
 

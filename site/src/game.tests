@@ -127,7 +127,7 @@ test "a pause stops the clock, and hides the trunk so that it can't be studied" 
   wait(1m)
   expect time_left(tab) == "29.9 s" and not tab.is_visible(css("#trunk"))
   tab.click("Keep hunting")
-  wait(1500ms)  // The clock starts at the first frame after a short wait.
+  wait(1600ms)  // The clock starts at the first frame after a short wait.
   expect time_left(tab) == "28.9 s" and tab.is_visible(css("#trunk"))
 }
 

@@ -1,7 +1,7 @@
 // Tells a double click, or the bounces of a thumb, from separate pecks. Times are in milliseconds.
 import ./layout { Spot, reach }
 
-const double_click_time = 500
+pub const double_click_time = 500
 const double_click_distance = reach / 2
 
 // The latest pecks, which count as one click, and how much longer another may join them.
