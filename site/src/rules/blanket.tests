@@ -1,5 +1,6 @@
 // Blind pecking at its best, against a slow but careful bird. A blind peck can be lucky, so these
 // tests compare many hunts.
+import math { tau }
 import random { Rng }
 import ./disguise { Place }
 import ./layout { Frame, Layout }
@@ -94,19 +95,37 @@ fn best_free_peck(hunt: Hunt, likely: [Spot]) -> Spot? {
     .max_by(it => nearby.count(spot => spot.reaches(it)))
 }
 
+// The likeliest peck just beyond an eaten larva, after one on its rim that's within 12 units of it.
+fn pecks_past_rim(eaten: Spot, likely: [Spot]) -> List<Spot> {
+  nearby = likely.filter(spot => distance(spot, eaten) <= 60.0)
+  pairs = List.filled_by(24, i => [23.0, 33.0].map(radius => {
+    angle = tau * F64(i) / 24.0
+    Frame.tall.nearest_spot(
+      F64(eaten.x) + radius * angle.cos(),
+      F64(eaten.y) + radius * angle.sin(),
+    )
+  }))
+
+  pairs.max_by(pair => nearby.count(spot => spot.reaches(pair[1]))) else []
+}
+
+// Which free pecks a bird tries for. Each of these adds to the one before.
+type Cunning = single_clicks | double_clicks | rims
+
 // This bird can't see the larvae either, but it knows exactly how they settle. `likely` has the
 // spots of many broods that it has imagined on this trunk, and it pecks where most of them lie.
-fn hunt_by_odds(layout: Layout, take likely: List<Spot>, double_clicks: Bool) -> Hunt {
-  var hunt = Hunt(layout)
+fn hunt_by_odds(layout: Layout, take likely: List<Spot>, cunning: Cunning) -> Hunt {
+  var hunt = Hunt(layout), planned = List<Spot>()
   while not hunt.is_over() {
-    free = if double_clicks { best_free_peck(hunt, likely) } else { none }
-    point = free
+    point = planned.pop()
+      else (if cunning == :single_clicks { none } else { best_free_peck(hunt, likely) })
       else likely[..min(likely.size, 100)].max_by(it => likely.count(spot => spot.reaches(it)))
       else break
     hunt.wait(200)
     if hunt.peck(point) is :caught(larva) {
       eaten = layout.spots[larva]
       likely.retain(spot => (spot.x - eaten.x).abs() > 48 or (spot.y - eaten.y).abs() > 48)
+      if cunning == :rims { planned = pecks_past_rim(eaten, likely).reversed() }
     }
 
     likely.retain(spot => not spot.reaches(point))
@@ -115,22 +134,39 @@ fn hunt_by_odds(layout: Layout, take likely: List<Spot>, double_clicks: Bool) ->
   hunt
 }
 
+// Its catches in all, over five hunts on each tall trunk from `first_trunk` on.
+fn catches_by_odds(
+  wood: Wood,
+  place: Place,
+  first_trunk: Int,
+  broods: Int,
+  cunning: Cunning,
+) -> Int {
+  likings = List.filled(brood_size, place)
+  var catches = 0, rng = random.new(1)
+  for seed in first_trunk..first_trunk + hunts / 5 {
+    trunk = Trunk(wood, :tall, u32(seed))
+    var likely = List<Spot>()
+    for _ in 0..broods { likely.extend(trunk.settle(likings, edit rng).spots) }
+    for _ in 0..5 {
+      catches += hunt_by_odds(trunk.settle(likings, edit rng), likely, cunning).caught_count()
+    }
+  }
+
+  catches
+}
+
 // These are its best grounds. On them it does beat the careful bird's average survival, which is a
 // known limit in README.md.
 test "even a blind bird that knows the odds of every spot catches fewer than a slow look" {
   set_time_limit(4m)
   (wood, place) = each((Wood.oak, Place.moss), (Wood.birch, Place.crack))
-  (double_clicks, most_catches) = each((false, 6), (true, 7))
-  likings = List.filled(brood_size, place)
-  var catches = 0, rng = random.new(1)
-  for seed in 0..hunts / 5 {
-    trunk = Trunk(wood, :tall, u32(seed))
-    var likely = List<Spot>()
-    for _ in 0..60 { likely.extend(trunk.settle(likings, edit rng).spots) }
-    for _ in 0..5 {
-      catches += hunt_by_odds(trunk.settle(likings, edit rng), likely, double_clicks).caught_count()
-    }
-  }
+  (cunning, most_catches) = each((Cunning.single_clicks, 6), (Cunning.double_clicks, 7))
+  expect catches_by_odds(wood, place, 0, 60, cunning) < most_catches * hunts
+}
 
-  expect catches < most_catches * hunts
+test "so does one that has imagined 300 broods on the moss, whichever free pecks it tries for" {
+  set_time_limit(4m)
+  cunning = each(Cunning.double_clicks, Cunning.rims)
+  expect catches_by_odds(:oak, :moss, 1000, 300, cunning) < 7 * hunts
 }

@@ -119,6 +119,34 @@ test "the first half of a fifth double click ends the hunt" {
   expect tab.is_visible("You missed 12.") and tab.has_text(css(".summary"), "made 5 wrong pecks")
 }
 
+test "wrong pecks cost 2, 4 and 8 seconds, and a fourth ends the hunt, as single or double clicks" {
+  set_time_limit(2m)
+  clicks = each(1, 2)
+  tab = after_one_second()
+  for turn, spot in [flake, other_flake, flake] {
+    if turn > 0 { wait(1s) }
+    for _ in 0..clicks { peck(tab, spot) }
+  }
+
+  expect tab.texts(css(".cost")) == ["−2 s", "−4 s", "−8 s"]
+  expect panel(tab) == ["13.0 s", "0 of 12 caught", "3 wrong, −14 s"]
+  wait(1s)
+  for _ in 0..clicks { peck(tab, other_flake) }
+  wait(1s)
+  expect tab.is_visible("You missed 12.") and tab.has_text(css(".summary"), "made 4 wrong pecks")
+}
+
+test "a peck on a larva that's only just been caught begins no burst, but may continue one" {
+  set_time_limit(2m)
+  (first, second, shown) =
+    each((594, 634, "26.6 s, 1 of 12 caught, 1 wrong, −2 s"), (634, 636, "28.6 s, 1 of 12 caught"))
+  tab = after_one_second()
+  peck_twice(tab, Spot { x: first, y: 338 }, Spot { x: second, y: 338 })
+  wait(200ms)
+  peck(tab, beside_larva)
+  expect panel(tab).join(", ") == shown
+}
+
 test "a pause takes nothing from the half second" {
   set_time_limit(2m)
   tab = after_one_second()
