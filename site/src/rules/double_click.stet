@@ -32,7 +32,7 @@ pub proof fn a_double_click_costs_what_a_single_does(hunt: Hunt, first: Click, s
   claim double.survival == single.survival
 }
 
-// A hunt, and where its latest peck was that was either charged or on a larva.
+// A hunt, and where its latest peck was that was either charged or a catch.
 pub type Trail { hunt: Hunt, anchor: Spot? }
   claim @hunt.is_over()
     or @hunt.burst.points.is_empty()
@@ -41,10 +41,9 @@ pub type Trail { hunt: Hunt, anchor: Spot? }
 pub fn Trail.new(take layout: Layout) -> Trail { Trail { hunt: Hunt(layout), anchor: none } }
 
 pub fn Trail.after(self, click: Click) -> Trail {
-  Trail {
-    hunt: after_click(@hunt, click),
-    anchor: if @is_free_miss(click) { @anchor } else { click.point },
-  }
+  var hunt = after_looking(@hunt, click.looking)
+  outcome = hunt.peck(click.point)
+  Trail { hunt, anchor: if outcome == :ignored { @anchor } else { click.point } }
 }
 
 fn Trail.is_free_miss(self, click: Click) -> Bool {
