@@ -66,7 +66,7 @@ test "in practice too, a second half is free for just under half a second" {
   // Practice still has no time limit, which would start the prices again.
   wait(1m)
   helpers.peck(tab, bare_bark)
-  expect tab.texts(css(".cost")) == ["−2 s", "−4 s", "−6 s"]
+  expect tab.texts(css(".cost")) == ["−2 s", "−4 s", "−8 s"]
 }
 
 test "a second half is free even when the first made the practice start again" {
@@ -79,7 +79,7 @@ test "a second half is free even when the first made the practice start again" {
     wait(1s)
   }
 
-  expect tab.texts(css(".cost")) == ["−2 s", "−4 s", "−6 s", "−8 s", "−10 s", "−2 s"]
+  expect tab.texts(css(".cost")) == ["−2 s", "−4 s", "−8 s", "−16 s", "−2 s", "−4 s"]
 }
 
 test "every larva is drawn where a peck takes it, and the last one ends the hunt" {
@@ -255,9 +255,9 @@ test "a wrong peck that uses up the clock ends the hunt, which is recorded once"
   // The clock's own task is running too, and would also end the hunt.
   for turn in 0..7 { helpers.peck(tab, [bare_bark, other_bare_bark][turn % 2]) }
   helpers.peck(tab, first_spots[4])
-  expect tab.is_visible("1 of 12 caught") and tab.is_visible("5 wrong, −30 s")
+  expect tab.is_visible("1 of 12 caught") and tab.is_visible("4 wrong, −30 s")
   wait(2s)
-  expect tab.is_visible("The brood lasted 27.5 s on average, and you made 5 wrong pecks.")
+  expect tab.is_visible("The brood lasted 27.5 s on average, and you made 4 wrong pecks.")
   tab.reload()
   expect tab.is_visible("Continue: Generation 2")
 }

@@ -49,6 +49,11 @@ pub fn Burst.after_peck(take self, point: Spot) -> Burst {
   Burst { points: @points + [point], time_left: double_click_time }
 }
 
+// If an ignored peck could begin a burst, the next could search new ground for nothing.
+pub fn Burst.after_ignored_peck(take self, point: Spot) -> Burst {
+  if @is_continued_by(point) { @after_peck(point) } else { Burst() }
+}
+
 pub fn Burst.after_wait(take self, time: Size) -> Burst {
   claim result.points == @points and result.time_left == max(@time_left - time, 0)
 

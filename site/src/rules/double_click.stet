@@ -19,12 +19,16 @@ fn after_click(take hunt: Hunt, click: Click) -> Hunt {
 
 fn is_bare(layout: Layout, point: Spot) -> Bool { layout.larva_at(point) is none }
 
-// This leaves out only a pair that moves, and whose first half was already part of a double click.
+fn is_ignored(hunt: Hunt, click: Click) -> Bool {
+  var later = after_looking(hunt, click.looking)
+  later.peck(click.point) == :ignored
+}
+
+// This leaves out only a pair that moves, and whose first half was itself free.
 pub proof fn a_double_click_costs_what_a_single_does(hunt: Hunt, first: Click, second: Click) {
   require second.looking < 500 and are_close(first.point, second.point)
   require is_bare(hunt.layout, second.point)
-  require first.point == second.point
-    or not after_looking(hunt, first.looking).burst.is_continued_by(first.point)
+  require first.point == second.point or not is_ignored(hunt, first)
 
   spec single = after_looking(after_click(hunt, first), second.looking)
   spec double = after_click(after_click(hunt, first), second)

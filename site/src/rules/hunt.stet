@@ -4,9 +4,9 @@ import ./layout { Layout, Spot, brood_size }
 
 pub const time_limit = 30_000
 
-// Each wrong peck costs this much more than the one before. At a flat cost, pecking blindly would
+// Each wrong peck costs twice the one before. If the costs rose more slowly, pecking blindly would
 // beat looking once a brood had gathered in a place as small as the moss.
-pub const wrong_peck_step = 2000
+pub const wrong_peck_costs = [2000, 4000, 8000, 16_000]
 
 // A peck anywhere on a larva that you've only just caught isn't held against you.
 const swallowing_time = 500
@@ -28,8 +28,8 @@ pub type Hunt {
 }
   // However fast you peck, the clock has charged you for every wrong one, and it runs out long
   // before you could cover the trunk.
-  claim @wrong_pecks <= 5
-  claim [0, 2000, 6000, 12_000, 20_000, 30_000][@wrong_pecks] <= @clock
+  claim @wrong_pecks <= 4
+  claim [0, 2000, 6000, 14_000, 30_000][@wrong_pecks] <= @clock
   claim every time in @survival { time <= @clock or time == time_limit }
 
 pub fn Hunt.new(take layout: Layout, take burst: Burst = Burst()) -> Hunt {
@@ -51,9 +51,9 @@ pub fn Hunt.caught_count(self) -> Size { @survival.count(time => time < time_lim
 
 // What the wrong pecks have cost in all.
 pub fn Hunt.time_lost(self) -> Int {
-  claim result == [0, 2000, 6000, 12_000, 20_000, 30_000][@wrong_pecks]
+  claim result == [0, 2000, 6000, 14_000, 30_000][@wrong_pecks]
 
-  wrong_peck_step * @wrong_pecks * (@wrong_pecks + 1) / 2
+  wrong_peck_costs[..@wrong_pecks].sum()
 }
 
 // The larvae that have been caught, from the first to the latest.
@@ -119,23 +119,26 @@ pub fn Hunt.peck(edit self, point: Spot) -> Outcome {
   }
 
   claim if result is :wrong(cost) {
-    cost == [2000, 4000, 6000, 8000, 10_000][before.wrong_pecks]
+    cost == [2000, 4000, 8000, 16_000][before.wrong_pecks]
       and @clock == min(before.clock + cost, time_limit)
       and @wrong_pecks == before.wrong_pecks + 1
   } else {
     @clock == before.clock and @wrong_pecks == before.wrong_pecks
   }
 
-  // What a wrong peck is charged takes nothing from the time for its second half.
+  // What a wrong peck is charged takes nothing from the time for its second half. A peck on a larva
+  // that's only just been caught can continue a burst, but begins none.
   claim if result is :caught(_) {
     identical(@burst, Burst.starting_at(point))
   } else if not before.is_over() {
-    identical(@burst, before.burst.after_peck(point))
+    if is_swallowing and not is_second_half {
+      @burst.points.is_empty()
+    } else {
+      identical(@burst, before.burst.after_peck(point))
+    }
   }
 
   if @is_over() { return :ignored }
-  is_forgiven = @burst.is_continued_by(point)
-  @burst = @burst.after_peck(point)
   if @layout.larva_at(point) is some(larva) {
     if @is_hiding(larva) {
       @survival[larva] = @clock
@@ -143,12 +146,17 @@ pub fn Hunt.peck(edit self, point: Spot) -> Outcome {
       return :caught(larva)
     }
 
-    if @clock - @survival[larva] < swallowing_time { return :ignored }
+    if @clock - @survival[larva] < swallowing_time {
+      @burst = @burst.after_ignored_peck(point)
+      return :ignored
+    }
   }
 
+  is_forgiven = @burst.is_continued_by(point)
+  @burst = @burst.after_peck(point)
   if is_forgiven { return :ignored }
+  cost = wrong_peck_costs[@wrong_pecks]
   @wrong_pecks += 1
-  cost = @wrong_pecks * wrong_peck_step
   @clock = min(@clock + cost, time_limit)
   :wrong(cost)
 }

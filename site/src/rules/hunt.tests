@@ -27,6 +27,13 @@ test "a peck on a larva that was just caught is ignored, but going back to it is
   expect hunt.survival[0] == 0 and hunt.clock == 2500
 }
 
+test "after a peck on a larva that was just caught, the next is a new click, even beside the catch" {
+  var hunt = Hunt(Layout(:wide))
+  expect hunt.peck(Spot { x: 300, y: 80 }) == :caught(0)
+  expect hunt.peck(Spot { x: 260, y: 80 }) == :ignored
+  expect hunt.peck(Spot { x: 310, y: 80 }) == :wrong(2000)
+}
+
 test "the hunt ends when the last larva is caught" {
   var hunt = Hunt(Layout(:tall))
   for number in 0..12 {
@@ -37,9 +44,9 @@ test "the hunt ends when the last larva is caught" {
   expect hunt.is_over() and hunt.peck(bare_bark) == :ignored
 }
 
-test "each wrong peck costs more, even after a catch, and five use up the whole hunt" {
+test "each wrong peck costs more, even after a catch, and four use up the whole hunt" {
   var hunt = Hunt(Layout(:wide))
-  for turn, (cost, total) in [(2, 2), (4, 6), (6, 12), (8, 20), (10, 30)] {
+  for turn, (cost, total) in [(2, 2), (4, 6), (8, 14), (16, 30)] {
     expect hunt.peck(larva(turn + 1)) == :caught(turn + 1)
     expect hunt.peck(bare_bark) == :wrong(cost * 1000)
     expect hunt.clock == total * 1000 and hunt.time_lost() == total * 1000
@@ -62,8 +69,8 @@ test "a thumb that bounces again and again is charged once, unless it stops for 
 
 test "sweeping the trunk in steps of 12 is charged for every other step" {
   var hunt = Hunt(Layout(:wide))
-  for step in 0..9 {
-    expected: Outcome = if step % 2 == 0 { :wrong(2000 + 1000 * step) } else { :ignored }
+  for step in 0..7 {
+    expected: Outcome = if step % 2 == 0 { :wrong(2000 << (step / 2)) } else { :ignored }
     expect hunt.peck(Spot { x: 100, y: 100 + 12 * step }) == expected
     hunt.wait(100)
   }

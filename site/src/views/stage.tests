@@ -101,22 +101,22 @@ test "a second half catches a hiding larva, and its wrong first half stays charg
   expect helpers.kept(tab).records[0].survival[larva_2] == 3200
 }
 
-test "the first half of a fifth double click ends the hunt" {
+test "the first half of a fourth double click ends the hunt" {
   set_time_limit(2m)
   tab = after_one_second()
-  for turn, spot in [flake, other_flake, flake, other_flake] {
+  for turn, spot in [flake, other_flake, flake] {
     if turn > 0 { wait(1s) }
     peck_twice(tab, spot, spot)
   }
 
-  expect panel(tab) == ["5.2 s", "0 of 12 caught", "4 wrong, −20 s"]
+  expect panel(tab) == ["12.4 s", "0 of 12 caught", "3 wrong, −14 s"]
   wait(1s)
-  peck(tab, flake)
+  peck(tab, other_flake)
   expect tab.is_visible("The hunt is over")
   wait(200ms)
-  peck(tab, flake)
+  peck(tab, other_flake)
   wait(1s)
-  expect tab.is_visible("You missed 12.") and tab.has_text(css(".summary"), "made 5 wrong pecks")
+  expect tab.is_visible("You missed 12.") and tab.has_text(css(".summary"), "made 4 wrong pecks")
 }
 
 test "wrong pecks cost 2, 4 and 8 seconds, and a fourth ends the hunt, as single or double clicks" {

@@ -1,7 +1,7 @@
 // The panel of the first screen, beside a trunk to practice on.
 import ../game
 import ../rules/disguise { Disguise }
-import ../rules/hunt { time_limit, wrong_peck_step }
+import ../rules/hunt { time_limit, wrong_peck_costs }
 import ../rules/layout { brood_size }
 import ../rules/rounds { Leg, most_generations }
 import ../rules/season { Larva }
@@ -60,6 +60,6 @@ pub view Title() {
     <br/>
     "Then you can go on to {Leg.second.generations} generations, and to {most_generations}."
     <br/>
-    "Wrong pecks cost {wrong_peck_step / 1000} seconds, then more and more."
+    "Wrong pecks cost {wrong_peck_costs[0] / 1000} seconds, then more and more."
   </p>
 }
