@@ -284,3 +284,19 @@ test "a finger pecks where it came down, even if it slips, and two taps that ove
   helpers.tap(tab, bare_bark, :tall)
   expect tab.is_visible("3 of 12 caught") and tab.is_visible("1 wrong, −2 s")
 }
+
+test "in practice, a double click on the last larva catches it once, and all 12 come back" {
+  set_time_limit(2m)
+  tab = open_game()
+  last = Spot { x: 492, y: 679 }
+  spots = practice_scene(helpers.setup).layout.spots
+  hiding = spots.map(spot => color_at(tab, spot))
+  for spot in spots.filter(spot => spot != last) + [last] { helpers.peck(tab, spot) }
+  wait(200ms)
+  helpers.peck(tab, last)
+  expect spots.map(spot => color_at(tab, spot)) == hiding and tab.count(css(".cost")) == 0
+
+  wait(1s)
+  helpers.peck(tab, last)
+  expect spots.filter(spot => not hiding.has(color_at(tab, spot))) == [last]
+}
