@@ -5,6 +5,7 @@ import widgets/dialog
 import ./rules/burst { double_click_time }
 import ./rules/hunt { Hunt, Outcome, time_limit }
 import ./rules/layout { Frame, Spot }
+import ./rules/practice { Practice }
 import ./rules/rounds { Round }
 import ./rules/season { Record, Scene, Season, Setup }
 import ./rules/trunk { Wood }
@@ -22,6 +23,9 @@ pub var round: Round = 0
 pub var season = Season(first_setup())
 pub var scene = practice_scene(@season.setup)
 pub var hunt = Hunt(@scene.layout)
+
+// On the first screen, `hunt` is this one's.
+var practice = Practice(@scene.layout)
 
 // The last few pecks, whose marks may still be fading.
 pub var pecks: List<Peck> = []
@@ -75,6 +79,7 @@ pub fn choose_wood(wood: Wood) {
 
 fn show(take next: Scene) {
   @hunt = Hunt(next.layout)
+  @practice = Practice(next.layout)
   @scene = next
   @pecks = []
 }
@@ -177,16 +182,17 @@ task keep_time {
 var last_practice_peck = Clock.monotonic()
 
 // Nothing counts frames on the first screen, so a peck there catches up on the time since the last.
-fn keep_practice_time() {
+fn peck_in_practice(point: Spot) -> Outcome {
   now = Clock.monotonic()
-  @hunt.wait_off_the_clock((now - @last_practice_peck).ms())
+  outcome = @practice.peck((now - @last_practice_peck).ms(), point)
   @last_practice_peck = now
+  @hunt = @practice.hunt
+  outcome
 }
 
 pub fn peck(point: Spot) {
   if @phase is not (:title | :hunting) { return }
-  if @phase == :title { keep_practice_time() }
-  outcome = @hunt.peck(point)
+  outcome = if @phase == :title { peck_in_practice(point) } else { @hunt.peck(point) }
   match outcome {
     :caught(_) => sound.chirp(@hunt.caught_count())
     :wrong(_) => sound.knock()
@@ -195,9 +201,6 @@ pub fn peck(point: Spot) {
 
   @pecks.push(Peck { number: (@pecks.last()?.number else 0) + 1, point, outcome })
   if @pecks.size > most_pecks_shown { _ = @pecks.remove(0) }
-
-  // Practice has no end, so the larvae just come back. That can happen within a double click.
-  if @phase == :title and @hunt.is_over() { @hunt = Hunt(@scene.layout, burst: @hunt.burst) }
   finish_if_over()
 }
 
