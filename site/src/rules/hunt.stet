@@ -9,7 +9,7 @@ pub const time_limit = 30_000
 pub const wrong_peck_costs = [2000, 4000, 8000, 16_000]
 
 // A peck anywhere on a larva that you've only just caught isn't held against you.
-const swallowing_time = 500
+pub const swallowing_time = 500
 
 pub type Time = Int where 0 <= it <= time_limit
 
@@ -90,6 +90,8 @@ pub fn Hunt.wait_off_the_clock(edit self, time: Size) {
   @burst = @burst.after_wait(time)
 }
 
+pub fn Hunt.ignore_peck(edit self, point: Spot) { @burst = @burst.after_ignored_peck(point) }
+
 pub fn Hunt.peck(edit self, point: Spot) -> Outcome {
   spec before = old self
   claim identical(@layout, before.layout)
@@ -147,7 +149,7 @@ pub fn Hunt.peck(edit self, point: Spot) -> Outcome {
     }
 
     if @clock - @survival[larva] < swallowing_time {
-      @burst = @burst.after_ignored_peck(point)
+      @ignore_peck(point)
       return :ignored
     }
   }

@@ -1,9 +1,13 @@
 // Practice is a hunt whose clock doesn't run. It has no end, so the larvae just come back.
 import ./burst { are_close }
-import ./hunt { Hunt, Outcome }
+import ./hunt { Hunt, Outcome, swallowing_time }
 import ./layout { Layout, Spot }
 
-pub type Practice { pub readonly hunt: Hunt }
+// A hunt that has just ended, the peck that ended it, and how much longer that's being swallowed.
+data Ending { hunt: Hunt, outcome: Outcome, time_left: Size } where time_left <= 500
+
+// `ending` is kept until a peck counts, since those before it may have been meant for that hunt.
+pub type Practice { pub readonly hunt: Hunt, ending: Ending? = none }
   claim not @hunt.is_over()
 
 pub fn Practice.new(take layout: Layout) -> Practice { Practice { hunt: Hunt(layout) } }
@@ -20,9 +24,28 @@ pub fn Practice.peck(edit self, looking: Size, point: Spot) -> Outcome {
   }
 
   @hunt.wait_off_the_clock(looking)
+  if edit @ending is some(ending) { ending.time_left = max(ending.time_left - looking, 0) }
+  if @is_left_over(point) {
+    @hunt.ignore_peck(point)
+    return :ignored
+  }
+
   outcome = @hunt.peck(point)
-  if @hunt.is_over() { @hunt = Hunt(@hunt.layout, burst: @hunt.burst) }
+  if outcome != :ignored { @ending = none }
+  if @hunt.is_over() {
+    @ending = Ending { hunt: @hunt, outcome, time_left: swallowing_time }
+    @hunt = Hunt(@hunt.layout, burst: @hunt.burst)
+  }
+
   outcome
+}
+
+// Whether a peck is on a larva that has come back, and would have been free if it hadn't.
+fn Practice.is_left_over(self, point: Spot) -> Bool {
+  ending = @ending else return false
+  larva = @hunt.layout.larva_at(point) else return false
+  is_swallowing = ending.outcome == :caught(larva) and ending.time_left > 0
+  is_swallowing or (not ending.hunt.is_hiding(larva) and @hunt.burst.is_continued_by(point))
 }
 
 pub data Click { looking: Size, point: Spot }
