@@ -105,8 +105,8 @@ class Browser:
     def text(self):
         return self.run("document.body?.innerText ?? ''")
 
-    def wait_until(self, condition, what):
-        deadline = time.monotonic() + PATIENCE
+    def wait_until(self, condition, what, patience=PATIENCE):
+        deadline = time.monotonic() + patience
         while not condition():
             assert time.monotonic() < deadline, f"never saw {what} in:\n{self.text()}"
             time.sleep(0.05)

@@ -1,0 +1,113 @@
+#!/usr/bin/env python3
+"""After the browser resets its graphics, every picture comes back, and the clock has waited.
+
+This imitates a reset. With --gpu it crashes a real GPU process, which is slow on a machine that
+has to draw that in software.
+"""
+import json
+import sys
+import time
+
+from support.chromium import Browser, expect, new_profile, serve
+
+HAS_GPU = "--gpu" in sys.argv
+GPU_FLAGS = ["--use-gl=angle", "--use-angle=swiftshader", "--enable-unsafe-swiftshader",
+             "--ignore-gpu-blocklist", "--enable-gpu-rasterization"]
+
+HUNT = {"survival": [1000 * n for n in range(1, 12)] + [30000], "wrong_pecks": 0}
+SEASON = json.dumps({"wood": "oak", "frame": "tall", "seed": 7, "records": [HUNT] * 7})
+
+# This keeps every pen, on show or not, and the time left when the trunk was lost and restored.
+SPY = """
+  const pens = new Set(), getContext = HTMLCanvasElement.prototype.getContext, clock = []
+  HTMLCanvasElement.prototype.getContext = function (...options) {
+    const pen = getContext.apply(this, options)
+    pens.add(pen)
+    return pen
+  }
+  function wipe(event, chosen = pens) {
+    for (const pen of [...chosen]) {
+      pen.reset()
+      pen.canvas.dispatchEvent(new Event(event))
+    }
+  }
+  for (const event of ["contextlost", "contextrestored"]) {
+    addEventListener(event, ({target}) => {
+      if (target.id == "trunk") clock.push(document.querySelector("[role=timer]")?.textContent)
+    }, true)
+  }
+"""
+
+
+def open_page(profile):
+    browser = Browser(profile, GPU_FLAGS if HAS_GPU else [])
+    browser.send("Page.enable")
+    browser.send("Page.addScriptToEvaluateOnNewDocument", source=SPY)
+    return browser
+
+
+def pictures(browser):
+    drawn = browser.run("[...document.querySelectorAll('canvas')].map(it => it.toDataURL())")
+    return [hash(picture) for picture in drawn]
+
+
+def reset_graphics(browser):
+    """Resets the graphics, and waits for every picture to be as it was."""
+    before = pictures(browser)
+    if HAS_GPU:
+        browser.send("Browser.crashGpuProcess")
+        time.sleep(1)
+    else:
+        browser.run("wipe('contextlost')")
+        time.sleep(1)
+        browser.run("wipe('contextrestored')")
+    browser.wait_until(lambda: pictures(browser) == before, "every picture come back", patience=40)
+
+
+def trunk_halves(browser):
+    """The trunk's pixels to the left of x = 580, and to the right."""
+    return [hash(half) for half in browser.run("""[0, -1160].map(left => {
+      const half = document.createElement("canvas"), trunk = document.querySelector("#trunk")
+      Object.assign(half, {width: 1160, height: trunk.height})
+      half.getContext("2d").drawImage(trunk, left, 0)
+      return half.toDataURL()
+    })""")]
+
+
+def expect_catch_on_bark(browser):
+    left, right = trunk_halves(browser)
+    browser.peck(614, 338)
+    browser.wait_for_text("1 of 12 caught")
+    browser.wait_until(lambda: trunk_halves(browser)[1] != right, "the larva go")
+    expect(trunk_halves(browser)[0], left)
+
+
+def check_paused_hunt(browser):
+    browser.start_hunt("Start hunting")
+    browser.click("Pause")
+    reset_graphics(browser)
+    browser.start_hunt("Keep hunting")
+    expect_catch_on_bark(browser)
+
+
+def check_running_hunt(browser):
+    browser.start_hunt("Start hunting")
+    reset_graphics(browser)
+    lost, restored = [float(left.split()[0]) for left in browser.run("clock")]
+    assert lost - restored <= 0.25, f"the clock ran from {lost} to {restored} on a blank trunk"
+    browser.wait_until(lambda: browser.time_left() < restored, "the clock go on")
+
+
+def check_report(browser):
+    browser.run(f"localStorage.season = {json.dumps(SEASON)}")
+    browser.visit(address)
+    browser.click("See your last family tree")
+    browser.wait_for_text("The family tree")
+    reset_graphics(browser)
+
+
+address = serve()
+for check in check_paused_hunt, check_running_hunt, check_report:
+    with new_profile() as profile, open_page(profile) as browser:
+        browser.visit(address)
+        check(browser)
