@@ -106,8 +106,27 @@ def check_report(browser):
     reset_graphics(browser)
 
 
+def check_every_screen(browser):
+    """Whatever canvases a screen has, they come back, however often they're lost."""
+    reset_graphics(browser)
+    browser.start_hunt("Start hunting")
+
+    # A canvas that's out of sight can be lost by itself.
+    browser.run("const unseen = [...pens].filter(pen => !pen.canvas.isConnected)")
+    browser.run("wipe('contextlost', unseen); wipe('contextrestored', unseen)")
+    left = browser.time_left()
+    browser.wait_until(lambda: browser.time_left() < left, "the clock go on")
+    expect_catch_on_bark(browser)
+    reset_graphics(browser)
+    browser.click("Give up")
+    browser.wait_for_text("You missed 11.")
+    reset_graphics(browser)
+
+
+# Chromium gives up on a GPU that crashes three times.
+checks = [check_paused_hunt, check_running_hunt, check_report]
 address = serve()
-for check in check_paused_hunt, check_running_hunt, check_report:
+for check in checks if HAS_GPU else [check_every_screen, *checks]:
     with new_profile() as profile, open_page(profile) as browser:
         browser.visit(address)
         check(browser)

@@ -99,3 +99,22 @@ test "the message follows the screen over the page" {
   expect phone.tab.bounding_box(css(".field")).y < before.y - 100.0
   phone.expect_readable_message()
 }
+
+test "whenever the trunk goes blank, the clock and pecks wait until it's back" {
+  set_time_limit(2m)
+  is_in_flight = each(false, true)
+  tab = helpers.open_game()
+  if is_in_flight { tab.click("Start hunting") } else { start_hunt(tab) }
+  wait(500ms)
+  left = time_left(tab)
+  tab.fire_event(css("#trunk"), "contextlost")
+  wait(5s)
+  helpers.peck(tab, helpers.bare_bark)
+  expect time_left(tab) == left and tab.is_visible("The clock waits until the trunk is redrawn.")
+
+  tab.fire_event(css("#trunk"), "contextrestored")
+  wait(1s)
+  helpers.peck(tab, helpers.first_spots[0])
+  expect time_left(tab) != left and tab.texts(css(".tally > *")) == ["1 of 12 caught"]
+  expect tab.texts(css(".cover p")).is_empty()
+}
