@@ -25,6 +25,12 @@ SPY = """
     pens.add(pen)
     return pen
   }
+  function checksum(canvas, left = 0, width = canvas.width) {
+    const copy = new OffscreenCanvas(width, canvas.height).getContext("2d", {willReadFrequently: true})
+    copy.drawImage(canvas, -left, 0)
+    const pixels = new Int32Array(copy.getImageData(0, 0, width, canvas.height).data.buffer)
+    return pixels.reduce((sum, pixel) => Math.imul(sum, 31) + pixel | 0, 0)
+  }
   function wipe(event, chosen = pens) {
     for (const pen of [...chosen]) {
       pen.reset()
@@ -47,8 +53,7 @@ def open_page(profile):
 
 
 def pictures(browser):
-    drawn = browser.run("[...document.querySelectorAll('canvas')].map(it => it.toDataURL())")
-    return [hash(picture) for picture in drawn]
+    return browser.run("[...document.querySelectorAll('canvas')].map(it => checksum(it))")
 
 
 def reset_graphics(browser):
@@ -65,13 +70,8 @@ def reset_graphics(browser):
 
 
 def trunk_halves(browser):
-    """The trunk's pixels to the left of x = 580, and to the right."""
-    return [hash(half) for half in browser.run("""[0, -1160].map(left => {
-      const half = document.createElement("canvas"), trunk = document.querySelector("#trunk")
-      Object.assign(half, {width: 1160, height: trunk.height})
-      half.getContext("2d").drawImage(trunk, left, 0)
-      return half.toDataURL()
-    })""")]
+    """Checksums of the trunk to the left of x = 580, and to the right."""
+    return browser.run("[0, 1160].map(left => checksum(document.querySelector('#trunk'), left, 1160))")
 
 
 def expect_catch_on_bark(browser):

@@ -34,6 +34,11 @@ const most_pecks_shown = 6
 // Whether a pinch has pushed part of the page off the screen.
 pub var is_zoomed = false
 
+// Whether the browser has wiped the trunk's picture, as it does when it resets its graphics.
+pub var is_blank = false
+
+pub fn set_blank(is_blank: Bool) { @is_blank = is_blank }
+
 // The rules are proved of a hunt, a scene and a season. These say that the page holds three that
 // belong together, so that the times it records are those of the larvae that it showed.
 tested claim @hunt.layout == @scene.layout
@@ -168,7 +173,7 @@ task fly {
 const longest_frame = 250
 
 task keep_time {
-  run while @phase == :hunting
+  run while @phase == :hunting and not @is_blank
 
   var last_frame = (await Window.next_frame()).round()
   loop {
@@ -191,7 +196,7 @@ fn peck_in_practice(point: Spot) -> Outcome {
 }
 
 pub fn peck(point: Spot) {
-  if @phase is not (:title | :hunting) { return }
+  if @phase is not (:title | :hunting) or @is_blank { return }
   outcome = if @phase == :title { peck_in_practice(point) } else { @hunt.peck(point) }
   match outcome {
     :caught(_) => sound.chirp(@hunt.caught_count())

@@ -102,12 +102,17 @@ test "the message follows the screen over the page" {
 
 test "whenever the trunk goes blank, the clock and pecks wait until it's back" {
   set_time_limit(2m)
-  is_in_flight = each(false, true)
   tab = helpers.open_game()
-  if is_in_flight { tab.click("Start hunting") } else { start_hunt(tab) }
-  wait(500ms)
+
+  // The hunt has a new canvas, so it doesn't wait for this one.
+  tab.fire_event(css("#trunk"), "contextlost")
+  start_hunt(tab)
   left = time_left(tab)
   tab.fire_event(css("#trunk"), "contextlost")
+  if each(false, true) {
+    for button in ["Pause", "Keep hunting"] { tab.click(button) }
+  }
+
   wait(5s)
   helpers.peck(tab, helpers.bare_bark)
   expect time_left(tab) == left and tab.is_visible("The clock waits until the trunk is redrawn.")

@@ -13,16 +13,24 @@ pub view Portrait(larva: Larva, pixels: Int = 144) {
     width={pixels}
     height={pixels}
     aria-hidden="true"
-    on.mount={paint(element, larva)}
+    on.mount={keep_painted(element, larva)}
   ></canvas>
+}
+
+// The browser wipes every canvas when it resets its graphics.
+fn keep_painted(canvas: HTMLCanvasElement, larva: Larva) {
+  paint(canvas, larva)
+  canvas.on_contextrestored(_ => paint(canvas, larva))
 }
 
 fn paint(canvas: HTMLCanvasElement, larva: Larva) {
   pen = canvas.get_context("2d") else return
   scale = F64(canvas.width) / F64(2 * reach)
+  pen.save()
   pen.scale(scale, scale)
   pen.translate(reach, reach)
   insect.draw(pen, larva)
+  pen.restore()
 }
 
 // A larva on the color of the ground that it rests on.

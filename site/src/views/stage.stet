@@ -44,14 +44,40 @@ pub view Stage() {
   </div>
 }
 
+// The browser can take away what's on a canvas, even one that's out of sight. One that it has lost
+// can't be painted until it's restored.
+var is_lost = false
+var is_wiped = false
+
 fn keep_painted(canvas: HTMLCanvasElement) {
   pen = canvas.get_context("2d") else return
-  bare_trunk = backdrop.paint(game.scene.trunk)
+  @is_lost = false
+  canvas.on_contextlost(_ => note_wipe(is_lost: true))
+  canvas.on_contextrestored(_ => note_wipe(is_lost: false))
   loop {
-    painted = game.hunt.survival
-    picture.draw(pen, game.scene, bare_trunk, painted)
-    await until game.hunt.survival != painted
+    await until not @is_lost
+    @is_wiped = false
+    bare_trunk = backdrop.paint(game.scene.trunk)
+    bare_trunk.on_contextlost(_ => note_wipe(is_lost: @is_lost))
+    while not @is_wiped {
+      painted = game.hunt.survival
+      picture.draw(pen, game.scene, bare_trunk, painted)
+      if game.is_blank { await end_blank() }
+      await until game.hunt.survival != painted or @is_wiped
+    }
   }
+}
+
+fn note_wipe(is_lost: Bool) {
+  @is_lost = is_lost
+  @is_wiped = true
+  game.set_blank(true)
+}
+
+// What has been painted takes a frame or two to reach the screen.
+fn end_blank() {
+  for _ in 0..2 { _ = await Window.next_frame() }
+  game.set_blank(@is_wiped)
 }
 
 fn press(event: PointerEvent) {
