@@ -111,8 +111,8 @@ class Browser:
             assert time.monotonic() < deadline, f"never saw {what} in:\n{self.text()}"
             time.sleep(0.05)
 
-    def wait_for_text(self, text):
-        self.wait_until(lambda: text in self.text(), repr(text))
+    def wait_for_text(self, text, patience=PATIENCE):
+        self.wait_until(lambda: text in self.text(), repr(text), patience)
 
     def middle_of(self, label):
         self.wait_for_text(label)
