@@ -1,8 +1,23 @@
 #!/usr/bin/env python3
-"""A hunt outlasts a killed browser, once its review has shown for two seconds."""
+"""Whatever the page has saved outlasts a killed browser, two seconds later."""
+import contextlib
+import json
 import time
 
 from support.chromium import Browser, new_profile, serve
+
+HUNT = {"survival": [1000 * n for n in range(1, 12)] + [30000], "wrong_pecks": 5}
+OLD_SEASON = json.dumps({"wood": "oak", "frame": "wide", "seed": 7, "records": [HUNT] * 3})
+
+
+@contextlib.contextmanager
+def until_crash(offer):
+    """Opens the page, which has to offer this, and kills the browser two seconds after the block."""
+    with Browser(profile) as browser:
+        browser.visit(address)
+        browser.wait_for_text(offer, patience=15)
+        yield browser
+        time.sleep(2)
 
 
 def give_up_on(browser, button):
@@ -11,14 +26,32 @@ def give_up_on(browser, button):
     browser.wait_for_text("You missed 12.")
 
 
+def trunk_of(browser, button):
+    browser.start_hunt(button)
+    return hash(browser.run("document.querySelector('#trunk').toDataURL()"))
+
+
 address = serve()
 with new_profile() as profile:
-    with Browser(profile) as browser:
-        browser.visit(address)
+    with until_crash("Start hunting") as browser:
         for button in "Start hunting", "Hunt their young", "Hunt their young":
             give_up_on(browser, button)
-        time.sleep(2)
 
-    with Browser(profile) as browser:
+    # A tab with an older version of the page saves a season, which this one goes on with.
+    with until_crash("Continue: Generation 4") as browser:
+        browser.run(f"localStorage.season = {json.dumps(OLD_SEASON)}")
         browser.visit(address)
-        browser.wait_for_text("Continue: Generation 4", patience=15)
+        give_up_on(browser, "Continue: Generation 4")
+
+    # A season that was replaced stays replaced, though it was the longer.
+    with until_crash("Continue: Generation 5") as browser:
+        assert json.loads(browser.run("localStorage.season"))["records"][:3] == [HUNT] * 3
+        browser.click("Start hunting")
+        time.sleep(1.5)
+        give_up_on(browser, "Replace it")
+
+    # A hunt that's cut short starts again on a new stretch.
+    with until_crash("Continue: Generation 2") as browser:
+        seen = trunk_of(browser, "Continue: Generation 2")
+    with until_crash("Continue: Generation 2") as browser:
+        assert trunk_of(browser, "Continue: Generation 2") != seen, "a stretch was repeated"
