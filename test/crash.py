@@ -49,9 +49,8 @@ with new_profile() as profile:
         browser.click("Start hunting")
         time.sleep(1.5)
         give_up_on(browser, "Replace it")
+        seen = trunk_of(browser, "Hunt their young")
 
-    # A hunt that's cut short starts again on a new stretch.
-    with until_crash("Continue: Generation 2") as browser:
-        seen = trunk_of(browser, "Continue: Generation 2")
+    # The hunt that was cut short starts again on a new stretch.
     with until_crash("Continue: Generation 2") as browser:
         assert trunk_of(browser, "Continue: Generation 2") != seen, "a stretch was repeated"

@@ -13,8 +13,9 @@ import ./views/review { Review }
 import ./views/stage { Stage }
 import ./views/title { Title }
 
-// Nothing goes around `saved.keep`, which looks at what a save would replace.
-claim never uses Storage.set except [saved.keep, saved.next_outing, sound.Switch]
+// Nothing goes around `saved.keep`, which looks at what a save would replace, except to put back a
+// save that a crash took.
+claim never uses Storage.set except [saved.keep, saved.undo_crash, saved.next_outing, sound.Switch]
 
 // A new season gets to replace one that has hunts only if the player said so, of that very season.
 claim before saved.allow_replacing(seen) {

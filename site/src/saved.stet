@@ -24,6 +24,30 @@ live writer = storage.slot("season", Diary {})
 // If the save is damaged while the page is open, a slot goes on giving the last value that it read.
 pub live diary = if @reader.is_unreadable { Diary {} } else { @reader.value }
 
+// A killed browser can lose its last minute of saves, apart from those in `:unsent`, which come
+// back a moment after the page opens. So each save is numbered, and copied there. The season itself
+// stays where older versions of the page look for it.
+data Backup { number: Int = 0, diary: Diary = Diary {} }
+
+Backup is Json
+
+live backup = storage.slot("backup", Backup {}, area: :unsent, on.outside_change: undo_crash())
+
+// A crash takes this along with the save that it numbers.
+fn save_number() -> Int { Storage.get(:local, "save-number")?.to_int() else 0 }
+
+// Returns false if the season or its number couldn't be saved.
+fn write(save: Backup) -> Bool {
+  @writer.set(save.diary)
+  not @writer.has_failed and Storage.set(:local, "save-number", "{save.number}")
+}
+
+pub fn undo_crash() {
+  if @backup.value.number > save_number() { _ = write(@backup.value) }
+}
+
+task undo_earlier_crash { undo_crash() }
+
 // The season that this tab last saved, continued or was told to replace.
 var replaceable = Diary {}
 
@@ -50,9 +74,9 @@ pub fn keep(season: Season) {
   @is_shut_out = not found.records.is_empty() and found != @replaceable
   if @is_shut_out { return }
 
-  next = Diary.of(season)
-  @writer.set(next)
-  if not @writer.has_failed { @replaceable = next }
+  next = Backup { number: save_number() + 1, diary: Diary.of(season) }
+  if write(next) { @backup.set(next) }
+  if not @writer.has_failed { @replaceable = next.diary }
 }
 
 pub fn keep_instead_of(take seen: Diary, season: Season) {
@@ -65,8 +89,19 @@ pub fn keep_instead_of(take seen: Diary, season: Season) {
 
 // All of a browser's tabs share this count, so that no reload, tab or link repeats a hunt.
 live outings = storage.slot("outings", u32(0), shows_notice: false)
+live outings_backup = storage.slot("outings-backup", u32(0), area: :unsent, shows_notice: false)
 
-pub fn next_outing() -> u32 { @outings.change(count => replace(edit count, count +% 1)) }
+pub fn next_outing() -> u32 {
+  backed_up = @outings_backup.value
+  outing = @outings.change(count => {
+    unused = max(count, backed_up)
+    count = unused +% 1
+    unused
+  })
+
+  @outings_backup.set(outing +% 1)
+  outing
+}
 
 pub fn Diary.of(season: Season) -> Diary {
   Setup { wood, frame, seed, .. } = season.setup

@@ -327,3 +327,20 @@ test "a season of any length is named by its next hunt, or as finished after a r
   ]
   expect json.decode<Diary>(json.encode(helpers.long_diary(17))) == helpers.long_diary(17)
 }
+
+test "the backup replaces a save that a crash has undone, but none that was made after it" {
+  set_time_limit(2m)
+  tab = open_game()
+  give_up_on(tab, "Start hunting")
+  on_disk = ["season", "save-number"].map(key => (key, tab.stored(:local, key)))
+  give_up_on(tab, "Hunt their young")
+  latest = kept(tab)
+  for (key, text) in on_disk { tab.store(:local, key, text) }
+  tab.reload()
+  expect tab.is_visible("Continue: Generation 3") and kept(tab) == latest
+
+  // An older version of the page saves with no number.
+  tab.store(:local, "season", json.encode(helpers.steady_diary(1)))
+  tab.reload()
+  expect tab.is_visible("Continue: Generation 2") and kept(tab) == helpers.steady_diary(1)
+}
