@@ -123,8 +123,12 @@ test "a season that began on the wide trunk has its rematch on it, even on an up
   for spot in season.scene(6).layout.spots { helpers.tap(tab, spot, :wide) }
   expect tab.texts(css(".tally")) == ["12 of 12 caught"]
 
-  wait(1s)
-  for button in ["See the family tree", "Hunt on a new tree", "Start hunting"] { tab.click(button) }
+  // The first two of these are at the same place, so with no wait they'd be a double click.
+  for button in ["See the family tree", "Hunt on a new tree", "Start hunting"] {
+    wait(1s)
+    tab.click(button)
+  }
+
   start_hunt(tab, "Replace it")
   expect trunk_ratio(tab).is_near(560.0 / 860.0, 0.01)
 }
