@@ -1,9 +1,10 @@
 import json
 import math { tau }
 import random { Rng }
-import test_tabs { BrowserTab, css, open_blank_tab, role, wait }
+import test_tabs { BrowserTab, css, role, wait }
 import ./helpers {
-  bare_bark, color_at, open_game, open_report, peck, setup, start_hunt, steady_season,
+  Device, bare_bark, color_at, open_game, open_report, peck, phone, setup, start_hunt,
+  steady_season,
 }
 import ./paint/pen { Point }
 import ./rules/hunt { Time }
@@ -39,11 +40,7 @@ test "choosing birch paints a pale trunk" {
 
 test "on a phone the trunk is tall, a tap catches a larva, and no screen is too wide" {
   set_time_limit(2m)
-  tab = open_blank_tab()
-  tab.add_touch_screen()
-  tab.resize(360, 700)
-  tab.visit("/?tree=7")
-  tab.set_frame_rate(10)
+  tab = open_game(device: phone())
   expect not tab.overflows_horizontally(css("html, .panel"))
 
   start_hunt(tab)
@@ -78,10 +75,7 @@ test "the notice that a hunt wasn't saved doesn't cover the next hunt's larvae" 
 test "wherever a larva can lie, nothing is over the trunk, in any window and with any notice" {
   set_time_limit(4m)
   (first_width, frame) = each((1280, Frame.wide), (400, Frame.tall))
-  tab = open_blank_tab()
-  tab.resize(first_width, 800)
-  tab.visit("/?tree=7")
-  tab.set_frame_rate(10)
+  tab = open_game(device: Device { width: first_width })
   tab.set_storage_full(true)
   tab.click("Sound")
   start_hunt(tab)
@@ -103,7 +97,7 @@ test "wherever a larva can lie, nothing is over the trunk, in any window and wit
 
 test "the report fits a phone" {
   set_time_limit(2m)
-  tab = open_report(steady_season())
+  tab = open_report(Diary.of(steady_season()))
   tab.resize(360, 700)
   expect not tab.overflows_horizontally(css("html"))
 }
@@ -143,7 +137,7 @@ fn middle_of(tab: BrowserTab, button: Str) -> (F64, F64) {
 test "a double tap on See your last family tree shows the report, and starts no hunt" {
   set_time_limit(2m)
   (height, by_finger) = each((844, true), (760, true), (844, false))
-  tab = helpers.open_on_phone(width: 390, height: height, diary: tall_season(7))
+  tab = open_game(device: phone(width: 390, height: height), diary: tall_season(7))
   (x, y) = middle_of(tab, "See your last family tree")
   press_at(tab, x, y, by_finger)
   wait(200ms)
@@ -189,7 +183,7 @@ test "whichever button changes the screen, a second press does nothing to what h
   (width, height, by_finger) =
     each((390, 844, false), (375, 560, true), (760, 390, true), (1280, 800, false))
   var rng = random.new(u32(width))
-  tab = helpers.open_on_phone(width: width, height: height, diary: tall_season(6))
+  tab = open_game(device: phone(width: width, height: height), diary: tall_season(6))
   for button in [
     "Start hunting", "Keep it", "Continue: Rematch", "Pause", "Keep hunting", "Give up",
     "Save this one instead", "See the family tree", "Hunt on a new tree",
@@ -207,7 +201,7 @@ test "whichever button changes the screen, a second press does nothing to what h
 test "a second press counts if it's half a second later, further away, or on the same switch" {
   set_time_limit(2m)
   (gap, distance) = each((500ms, 0.0), (200ms, 22.0))
-  tab = helpers.open_on_phone(width: 390, height: 844, diary: tall_season(7))
+  tab = open_game(device: phone(width: 390, height: 844), diary: tall_season(7))
   tab.double_click("Sound")
   expect tab.attribute("Sound", "aria-pressed") == "true" and tab.stored(:local, "muted") == "false"
 

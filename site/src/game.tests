@@ -1,6 +1,6 @@
-import test_tabs { BrowserTab, css, open_blank_tab, wait }
+import test_tabs { BrowserTab, css, wait }
 import ./helpers {
-  bare_bark, color_at, first_spots, open_game, open_on_phone, other_bare_bark, start_hunt,
+  Device, bare_bark, color_at, first_spots, open_game, other_bare_bark, phone, start_hunt,
   time_left,
 }
 
@@ -144,10 +144,7 @@ test "going to another tab pauses the hunt" {
 test "the whole trunk is in the window during a hunt, however the window changes" {
   set_time_limit(2m)
   (first_width, ratio, narrowest) = each((1280, 880.0 / 780.0, 300.0), (400, 560.0 / 860.0, 200.0))
-  tab = open_blank_tab()
-  tab.resize(first_width, 800)
-  tab.visit("/?tree=7")
-  tab.set_frame_rate(10)
+  tab = open_game(device: Device { width: first_width })
   start_hunt(tab)
   for (width, height) in [
     (1280, 800), (1920, 700), (390, 700), (844, 390), (320, 480), (700, 700),
@@ -201,7 +198,7 @@ fn zoom_in(tab: BrowserTab) {
 
 test "after zooming in on the missed larvae, the next hunt waits with its clock stopped" {
   set_time_limit(2m)
-  tab = open_on_phone()
+  tab = open_game(device: phone())
   start_hunt(tab)
   tab.click("Give up")
   wait(1s)
@@ -224,7 +221,7 @@ fn go_to(tab: BrowserTab, stop: Stop) {
 test "whenever the page is zoomed in, the clock waits until the whole trunk is back on screen" {
   set_time_limit(4m)
   stop = each(Stop.title, Stop.flying, Stop.hunting, Stop.paused, Stop.resuming)
-  tab = open_on_phone()
+  tab = open_game(device: phone())
   go_to(tab, stop)
   zoom_in(tab)
   if stop == :title { tab.press_in("Start hunting", "enter") }
@@ -264,7 +261,7 @@ test "a wrong peck that uses up the clock ends the hunt, which is recorded once"
 
 test "a finger pecks where it came down, even if it slips, and two taps that overlap both count" {
   set_time_limit(2m)
-  tab = open_on_phone()
+  tab = open_game(device: phone())
   start_hunt(tab)
   trunk = css("#trunk")
   scale = tab.bounding_box(trunk).width / 560.0

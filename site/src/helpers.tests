@@ -1,6 +1,6 @@
 // Steps that the page's tests share. They all play tree number 7.
 import json
-import test_tabs { BrowserTab, TestColor, becomes_true, css, open_blank_tab, open_tab, wait }
+import test_tabs { BrowserTab, TestColor, becomes_true, css, open_blank_tab, wait }
 import ./paint/colors
 import ./rules/hunt { Time }
 import ./rules/layout { Frame, Spot }
@@ -9,19 +9,37 @@ import ./saved { Diary }
 
 pub const setup = Setup { wood: :oak, frame: :wide, seed: 7 }
 
-pub fn open_game() -> BrowserTab {
-  tab = open_tab("/?tree=7")
+pub data Device { width: Int = 1280, height: Int = 800, has_touch: Bool = false }
+
+pub fn phone(width: Int = 360, height: Int = 700) -> Device {
+  Device { width, height, has_touch: true }
+}
+
+// Opens the game in a new tab. First it saves `diary`, or else `raw_save`, if either is given.
+pub fn open_game(
+  device: Device = Device {},
+  diary: Diary? = none,
+  raw_save: Text? = none,
+  address: Str = "/?tree=7",
+  browser: Str = "tab",
+) -> BrowserTab {
+  tab = open_blank_tab(browser: browser)
+  if device.has_touch { tab.add_touch_screen() }
+  tab.resize(device.width, device.height)
+  save = if diary is some(held) { some(json.encode(held)) } else { raw_save }
+  if save is not none { tab.store(:local, "season", save) }
+
+  // A wait has to run every frame, so fewer make a test quicker. At this rate, each frame is also
+  // just the tenth of a second that the clock shows. The tab keeps it through a reload.
   tab.set_frame_rate(10)
+  tab.visit(address)
   tab
 }
 
-pub fn open_on_phone(width: Int = 360, height: Int = 700, diary: Diary? = none) -> BrowserTab {
-  tab = open_blank_tab()
-  tab.add_touch_screen()
-  tab.resize(width, height)
-  if diary is some(held) { tab.store(:local, "season", json.encode(held)) }
-  tab.visit("/?tree=7")
-  tab.set_frame_rate(10)
+// The address names no tree, so all that the report shows has come from the save.
+pub fn open_report(diary: Diary) -> BrowserTab {
+  tab = open_game(diary: diary, address: "/")
+  tab.click("See your last family tree")
   tab
 }
 
@@ -118,14 +136,6 @@ pub fn long_diary(hunts: Int) -> Diary {
 
 pub fn long_season(hunts: Int) -> Season { long_diary(hunts).season(:wide, 0) }
 
-pub fn open_with(diary: Diary, address: Str = "/?tree=7") -> BrowserTab {
-  tab = open_blank_tab()
-  tab.store(:local, "season", json.encode(diary))
-  tab.visit(address)
-  tab.set_frame_rate(10)
-  tab
-}
-
 // What the browser really holds, whatever the page believes.
 pub fn kept(tab: BrowserTab) -> Diary { json.decode<Diary>(tab.stored(:local, "season") else "") }
 
@@ -134,12 +144,6 @@ pub fn give_up_on(tab: BrowserTab, button: Str) {
   start_hunt(tab, button)
   tab.click("Give up")
   wait(1s)
-}
-
-pub fn open_report(season: Season) -> BrowserTab {
-  tab = open_with(Diary.of(season), "/")
-  tab.click("See your last family tree")
-  tab
 }
 
 // Whether a pixel could be part of this larva's scrap, or of its darker and lighter specks. The

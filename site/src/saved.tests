@@ -1,7 +1,9 @@
 import json
 import random
-import test_tabs { BrowserTab, TestColor, css, open_blank_tab, open_tab, role, wait }
-import ./helpers { catch_only, first_spots, give_up_on, kept, open_game, setup, start_hunt }
+import test_tabs { BrowserTab, TestColor, css, role, wait }
+import ./helpers {
+  Device, catch_only, first_spots, give_up_on, kept, open_game, phone, setup, start_hunt,
+}
 import ./rules/hunt { Time }
 import ./rules/layout { Spot }
 import ./wording
@@ -15,7 +17,6 @@ test "after a reload, the season goes on with the young of the same parents" {
   start_hunt(tab)
   catch_only(tab, first_spots, [0, 1], 1s)
   tab.visit("/?wood=birch")
-  tab.set_frame_rate(10)
   start_hunt(tab, "Continue: Generation 2")
 
   var season = Season(Setup { ..setup, outing: 1 })
@@ -34,7 +35,6 @@ test "a reload doesn't give back the larvae that were found, in the same places"
   expect tab.texts(css(".tally strong")) == ["4 of 12 caught"]
 
   tab.reload()
-  tab.set_frame_rate(10)
   start_hunt(tab)
   for spot in first_spots[..4] { helpers.peck(tab, spot) }
   expect tab.texts(css(".tally strong")) == ["0 of 12 caught"]
@@ -42,7 +42,6 @@ test "a reload doesn't give back the larvae that were found, in the same places"
 
 // Starts a hunt, and adds its bark to those that have been seen. No larva reaches the top edge.
 fn expect_new_stretch(tab: BrowserTab, button: Str, edit seen: List<List<TestColor>>) {
-  tab.set_frame_rate(10)
   start_hunt(tab, button)
   bark = List.filled_by(4, i => helpers.color_at(tab, Spot { x: 200 + 150 * i, y: 14 }))
   expect not seen.has(bark)
@@ -57,8 +56,8 @@ test "however a hunt is reached, it's on a stretch of trunk that this browser ha
     (6, "Continue: Rematch"),
     (11, "Continue: Second rematch"),
   )
-  tab = helpers.open_with(
-    if hunted < 7 { helpers.steady_diary(hunted) } else { helpers.long_diary(hunted) }
+  tab = open_game(
+    diary: if hunted < 7 { helpers.steady_diary(hunted) } else { helpers.long_diary(hunted) }
   )
 
   // The hunt is begun, begun again after a reload, and begun in a second tab.
@@ -66,7 +65,7 @@ test "however a hunt is reached, it's on a stretch of trunk that this browser ha
   expect_new_stretch(tab, button, edit seen)
   tab.reload()
   expect_new_stretch(tab, button, edit seen)
-  other = open_tab("/?tree=7")
+  other = open_game()
   expect_new_stretch(other, button, edit seen)
 
   // Then it's finished, and the same link is played from the start.
@@ -80,20 +79,12 @@ test "a damaged diary is ignored" {
   set_time_limit(2m)
   record = `{"survival":[1,2,3,4,5,6,7,8,9,10,11,12],"wrong_pecks":0}`
   records = each(record.replace("1,2,", ""), List.filled(18, record).join(","), "oops")
-  tab = open_blank_tab()
-  tab.store(:local, "season", "\{\"wood\":\"oak\",\"seed\":7,\"records\":[{records}]}")
-  tab.visit("/")
+  tab = open_game(raw_save: "\{\"wood\":\"oak\",\"seed\":7,\"records\":[{records}]}", address: "/")
   expect tab.texts(css(".panel > button")) == ["Start hunting"]
   tab.store(:local, "season", "\{\"wood\":\"oak\",\"seed\":7,\"records\":[{record}]}")
   expect tab.texts(css(".panel > button")) == ["Start hunting", "Continue: Generation 2"]
   tab.store(:local, "season", "\{\"wood\":\"oak\",\"seed\":7,\"records\":[{records}]}")
   expect tab.texts(css(".panel > button")) == ["Start hunting"]
-}
-
-fn reload_at(tab: BrowserTab, width: Int, height: Int) {
-  tab.resize(width, height)
-  tab.reload()
-  tab.set_frame_rate(10)
 }
 
 fn trunk_ratio(tab: BrowserTab) -> F64 {
@@ -103,13 +94,11 @@ fn trunk_ratio(tab: BrowserTab) -> F64 {
 
 test "a season that began on the wide trunk has its rematch on it, even on an upright phone" {
   set_time_limit(4m)
-  tab = open_blank_tab()
-  tab.add_touch_screen()
-  tab.visit("/?tree=7")
-  reload_at(tab, 760, 390)
+  tab = open_game(device: phone(width: 760, height: 390))
   for button in ["Start hunting"] + List.filled(5, "Hunt their young") { give_up_on(tab, button) }
 
-  reload_at(tab, 390, 760)
+  tab.resize(390, 760)
+  tab.reload()
   start_hunt(tab, "Continue: Rematch")
   box = tab.bounding_box(css("#trunk"))
   expect trunk_ratio(tab).is_near(880.0 / 780.0, 0.01)
@@ -137,10 +126,8 @@ test "a season that was saved without a shape takes the window's, and then keeps
   set_time_limit(2m)
   times: List<Time> = [1, 2, 3, 4, 5, 6, 7, 8, 9, 10, 11, 30_000]
   record = `{"survival":[1,2,3,4,5,6,7,8,9,10,11,30000],"wrong_pecks":1}`
-  tab = open_blank_tab()
-  tab.store(:local, "season", `{"wood":"oak","seed":7,"records":[` + "{record},{record},{record}]}")
-  tab.visit("/")
-  reload_at(tab, 390, 760)
+  save = `{"wood":"oak","seed":7,"records":[` + "{record},{record},{record}]}"
+  tab = open_game(device: Device { width: 390, height: 760 }, raw_save: save, address: "/")
   start_hunt(tab, "Continue: Generation 4")
 
   var season = Season(Setup { ..setup, frame: :tall })
@@ -153,7 +140,8 @@ test "a season that was saved without a shape takes the window's, and then keeps
     expect helpers.portrays(tab, ".parents li:nth-child({larva + 1})", season.broods[3][larva])
   }
 
-  reload_at(tab, 1280, 800)
+  tab.resize(1280, 800)
+  tab.reload()
   start_hunt(tab, "Continue: Generation 5")
   expect trunk_ratio(tab).is_near(560.0 / 860.0, 0.01)
 }
@@ -188,8 +176,7 @@ test "an older tab leaves a season that another has finished, until it's told to
 
 test "two tabs that hunt at once keep to their own seasons, and the first to finish stays saved" {
   set_time_limit(2m)
-  (oak, pine) = (open_game(), open_tab("/?wood=pine&tree=42"))
-  pine.set_frame_rate(10)
+  (oak, pine) = (open_game(), open_game(address: "/?wood=pine&tree=42"))
   start_hunt(oak)
   start_hunt(pine)
   helpers.peck(oak, first_spots[0])
@@ -245,7 +232,7 @@ test "whatever happens to the save, a tab writes only over nothing or what it ha
   (hunted, way_in) =
     [(0, "Start hunting"), (1, "Continue: Generation 2"), (3, "Replace it")][seed % 3]
   var own = helpers.steady_diary(hunted), button = way_in
-  tab = helpers.open_with(own)
+  tab = open_game(diary: own)
   if way_in == "Replace it" { tab.click("Start hunting") }
   for round in (if hunted == 1 { 1 } else { 0 })..=6 {
     start_hunt(tab, button)
@@ -274,7 +261,7 @@ test "whatever happens to the save, a tab writes only over nothing or what it ha
 
 test "a yes covers the season that was named, and not one that's saved while the question shows" {
   set_time_limit(2m)
-  tab = helpers.open_with(helpers.steady_diary(2))
+  tab = open_game(diary: helpers.steady_diary(2))
   tab.click("Start hunting")
   tab.store(:local, "season", json.encode(helpers.steady_diary(3)))
   give_up_on(tab, "Replace it")

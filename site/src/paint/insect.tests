@@ -3,6 +3,7 @@ import ../helpers
 import ../rules/disguise { Disguise, Level }
 import ../rules/hunt { Time }
 import ../rules/season { Record, Season }
+import ../saved { Diary }
 
 fn larva_with(size: Level, raggedness: Level, quirk: Int) -> Larva {
   Larva {
@@ -154,7 +155,7 @@ test "a portrait shows the scrap's own outline, both jaws and all six legs" with
   (size, raggedness) = (larva.disguise.size, larva.disguise.raggedness)
   expect if is_large { min(size, raggedness) > 70 } else { max(size, raggedness) < 15 }
 
-  tab = helpers.open_report(season)
+  tab = helpers.open_report(Diary.of(season))
   tab.click("Generation 6, larva 1")
   canvas = css(".close-up canvas")
   scale = tab.bounding_box(canvas).width / 48.0

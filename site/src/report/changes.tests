@@ -1,6 +1,7 @@
 import test_tabs { css }
 import ../helpers { long_season, open_report, steady_season }
 import ../rules/disguise { Disguise }
+import ../saved { Diary }
 
 with test_tabs
 
@@ -16,7 +17,7 @@ fn change(season: Season, level: fn(Disguise) -> Int) -> Text {
 test "each chart shows its own trait, from the first generation to the last" {
   set_time_limit(2m)
   season = steady_season()
-  tab = open_report(season)
+  tab = open_report(Diary.of(season))
   places = season.broods[5].map(larva => larva.disguise.place)
   favorite = places.max_by(place => places.count(it => it == place)) else panic("no larvae")
   expect tab.texts(css(".charts figcaption")) == [
@@ -44,7 +45,7 @@ test "a longer season's charts have a column for every generation" {
   set_time_limit(2m)
   (hunts, generations, width) = each((12, 10, 33), (17, 14, 24))
   season = long_season(hunts)
-  tab = open_report(season)
+  tab = open_report(Diary.of(season))
   for chart in 1..=4 {
     figure = ".charts figure:nth-child({chart})"
     expect tab.texts(css("{figure} text")) == List.filled_by(generations, g => "{g + 1}")

@@ -1,11 +1,12 @@
 import test_tabs { css }
 import ../helpers { long_season, open_report, steady_season }
+import ../saved { Diary }
 
 with test_tabs
 
 test "the tree has every larva, and joins each child to its parent" {
   set_time_limit(2m)
-  tab = open_report(steady_season())
+  tab = open_report(Diary.of(steady_season()))
   expect tab.count(css(".tree input")) == 72 and tab.count(css(".tree path")) == 60
   expect tab.has_text(css("main"), "descends from 3 of the 12 founders")
   expect tab.count(css(".tree .ringed")) == 6
@@ -26,7 +27,7 @@ test "the tree has every larva, and joins each child to its parent" {
 test "picking a larva shows its traits and its line" {
   set_time_limit(2m)
   season = steady_season()
-  tab = open_report(season)
+  tab = open_report(Diary.of(season))
   expect tab.is_checked("Generation 6, larva 12") and tab.is_visible("never found")
   expect tab.count(css("label.in-line")) == 6 and tab.count(css("path.in-line")) == 5
 
@@ -51,7 +52,7 @@ test "picking a larva shows its traits and its line" {
 test "each place in the tree shows its own larva" {
   set_time_limit(2m)
   season = steady_season()
-  tab = open_report(season)
+  tab = open_report(Diary.of(season))
   for generation, brood in season.broods {
     for number in [0, 7] {
       node = "label:has([aria-label='Generation {generation + 1}, larva {number + 1}'])"
@@ -69,7 +70,7 @@ test "a longer season's tree has every generation, each with the fates of its ow
   (hunts, generations, champion, fate) =
     each((12, 10, 2, "never found"), (17, 14, 8, "eaten after 27.0 s"))
   season = long_season(hunts)
-  tab = open_report(season)
+  tab = open_report(Diary.of(season))
   expect tab.count(css(".tree input")) == 12 * generations
   expect tab.count(css(".tree path")) == 12 * (generations - 1)
   expect tab.has_text(css("main"), "Generation {generations} descends from")

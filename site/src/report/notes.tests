@@ -1,12 +1,13 @@
 import test_tabs { css }
-import ../helpers { long_season, open_report, steady_season }
+import ../helpers { long_diary, open_report, steady_season }
+import ../saved { Diary }
 
 with test_tabs
 
 test "the notes give each hunt's figures, and rank the places" {
   set_time_limit(2m)
   season = steady_season()
-  tab = open_report(season)
+  tab = open_report(Diary.of(season))
   expect tab.texts(css("tbody tr")) == [
     "Generation 1 11 0 8.0 s",
     "Generation 2 11 1 8.0 s",
@@ -23,7 +24,7 @@ test "the notes give each hunt's figures, and rank the places" {
 test "a longer season lists its hunts as they were played, and counts each larva once" {
   set_time_limit(2m)
   (hunts, larvae) = each((12, 120), (17, 168))
-  tab = open_report(long_season(hunts))
+  tab = open_report(long_diary(hunts))
   later: List<Text> = [
     "Generation 6 11 5 13.5 s",
     "Rematch 11 0 5.3 s",

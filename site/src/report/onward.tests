@@ -1,5 +1,7 @@
-import test_tabs { BrowserTab, css, open_tab, wait }
-import ../helpers { catch_only, give_up_on, kept, long_diary, long_season, open_with, start_hunt }
+import test_tabs { BrowserTab, css, wait }
+import ../helpers {
+  Device, catch_only, give_up_on, kept, long_diary, long_season, open_game, open_report, start_hunt,
+}
 import ../rules/hunt { Time }
 import ../rules/layout { Spot }
 import ../rules/season { Record }
@@ -8,17 +10,6 @@ import ../saved { Diary }
 with test_tabs
 
 const offer = "Breed four more generations"
-
-fn report_on(diary: Diary) -> BrowserTab {
-  tab = open_with(diary)
-  tab.click("See your last family tree")
-  tab
-}
-
-fn reload(tab: BrowserTab) {
-  tab.reload()
-  tab.set_frame_rate(10)
-}
 
 fn buttons(tab: BrowserTab) -> List<Text> { tab.texts(css(".panel > button, .onward button")) }
 
@@ -31,7 +22,7 @@ test "the offer shows generation 6's parents, and starts their young, whatever t
   set_time_limit(2m)
   var diary = long_diary(7)
   if each(false, true) { diary.records[6].survival = List.filled(12, 30_000) }
-  tab = report_on(diary)
+  tab = open_report(diary)
   var season = long_season(7)
   expect tab.texts(css(".parents li")) == ["Missed 4 young", "22.0 s 4 young", "20.0 s 4 young"]
   for rank, parent in [11, 10, 9] {
@@ -53,7 +44,7 @@ test "the offer shows generation 6's parents, and starts their young, whatever t
 
 test "after ten generations the offer shows the tenth's parents, and after fourteen there's none" {
   set_time_limit(2m)
-  tab = report_on(long_diary(12))
+  tab = open_report(long_diary(12))
   expect tab.texts(css(".parents li")) == [3, 3, 2, 2, 2].map(young => "Missed {young} young")
   tenth = long_season(12).broods[9]
   for rank, parent in [1, 4, 5, 8, 11] {
@@ -63,13 +54,13 @@ test "after ten generations the offer shows the tenth's parents, and after fourt
   start_hunt(tab, offer)
   expect tab.texts(css("h1")) == ["Generation 11"] and kept(tab) == long_diary(12)
 
-  last = report_on(long_diary(17))
+  last = open_report(long_diary(17))
   expect last.texts(css(".onward")) == ["Fourteen generations is the most that a season can have."]
 }
 
 test "a season, played by hand from its sixth generation to its fourteenth, survives a reload" {
   set_time_limit(6m)
-  tab = report_on(long_diary(7))
+  tab = open_report(long_diary(7))
   var season = long_season(7), stretches = List<List<Int>>()
   for catches in [[1, 2, 3, 2, 9], [3, 1, 2, 4, 6]] {
     season.breed_on()
@@ -96,7 +87,7 @@ test "a season, played by hand from its sixth generation to its fourteenth, surv
   // Generation 14 averaged 20.2 seconds, and the third rematch 15.4.
   expect tab.texts(css("h1")) == ["They became 1.3× as hard to find."]
   report = tab.screen()
-  reload(tab)
+  tab.reload()
   expect buttons(tab) == ["Start hunting", "See your last family tree"]
   tab.click("See your last family tree")
   expect tab.screen() == report
@@ -106,16 +97,16 @@ test "going on saves nothing until its first hunt ends, and then the last report
   set_time_limit(4m)
   (hunts, generations, figure) = each((7, 6, "2.6"), (12, 10, "4.0"))
   next = "Generation {generations + 2}"
-  tab = report_on(long_diary(hunts))
+  tab = open_report(long_diary(hunts))
   before = tab.stored(:local, "season")
   start_hunt(tab, offer)
-  reload(tab)
+  tab.reload()
   expect tab.stored(:local, "season") == before
   expect buttons(tab) == ["Start hunting", "See your last family tree"]
 
   tab.click("See your last family tree")
   give_up_on(tab, offer)
-  reload(tab)
+  tab.reload()
   expect buttons(tab) == ["Start hunting", "Continue: {next}", "See your last family tree"]
   tab.click("Start hunting")
   expect tab.has_text(css("dialog"), "an oak season (next: {next})")
@@ -133,21 +124,19 @@ test "until the next rematch has been hunted, the report is just what it was at 
   set_time_limit(2m)
   (finished, hunts) = each((7, 11), (12, 16))
   chapters = css(".verdict > :is(h1, p), .bouts, .chapter")
-  earlier = report_on(long_diary(finished)).texts(chapters)
-  expect report_on(long_diary(hunts)).texts(chapters) == earlier
+  earlier = open_report(long_diary(finished)).texts(chapters)
+  expect open_report(long_diary(hunts)).texts(chapters) == earlier
 }
 
 test "before the first rematch, there's no family tree to see" {
   set_time_limit(2m)
-  expect buttons(open_with(long_diary(6))) == ["Start hunting", "Continue: Rematch"]
+  expect buttons(open_game(diary: long_diary(6))) == ["Start hunting", "Continue: Rematch"]
 }
 
 test "when two tabs go on at once, both keep the season's shape, and the first to finish is saved" {
   set_time_limit(2m)
-  first = report_on(long_diary(7))
-  second = open_tab("/")
-  second.resize(390, 760)
-  reload(second)
+  first = open_report(long_diary(7))
+  second = open_game(device: Device { width: 390, height: 760 }, address: "/")
   second.click("See your last family tree")
   for tab in [first, second] { start_hunt(tab, offer) }
   box = second.bounding_box(css("#trunk"))
@@ -165,7 +154,7 @@ test "when two tabs go on at once, both keep the season's shape, and the first t
 
 test "a season that was saved without a shape takes the one that the window has as it goes on" {
   set_time_limit(2m)
-  tab = report_on(Diary { ..long_diary(7), frame: none })
+  tab = open_report(Diary { ..long_diary(7), frame: none })
   tab.resize(390, 760)
   give_up_on(tab, offer)
   expect not is_on_wide_trunk(tab) and kept(tab).frame == :tall and kept(tab).records.size == 8

@@ -1,5 +1,6 @@
 import test_tabs { css }
 import ../helpers { long_season, open_report, steady_season }
+import ../saved { Diary }
 
 with test_tabs
 
@@ -10,14 +11,15 @@ test "the verdict doesn't claim that they got harder when they didn't" {
     (1000, "They stayed about as hard to find."),
     (500, "You kept ahead: they got easier to find."),
   )
-  tab = open_report(steady_season(last_pace: last_pace, rematch_pace: 1000))
+  season = steady_season(last_pace: last_pace, rematch_pace: 1000)
+  tab = open_report(Diary.of(season))
   expect tab.texts(css("h1")) == [headline]
 }
 
 test "the three hunts show the founders, the last generation and the founders again" {
   set_time_limit(2m)
   season = steady_season()
-  tab = open_report(season)
+  tab = open_report(Diary.of(season))
   for row, generation in [0, 5, 0] {
     for number in 0..4 {
       portrait = ".bouts li:nth-child({row + 1}) .brood > :nth-child({number + 1})"
@@ -46,7 +48,7 @@ test "the headline and the bars use the newest generation, and the rematch that 
     ),
   )
   season = long_season(hunts)
-  tab = open_report(season)
+  tab = open_report(Diary.of(season))
   expect tab.texts(css("h1")) == [headline]
   expect tab.texts(css(".bouts p")) == [
     "Generation 1, at first sight 1 missed 8.0 s",

@@ -39,7 +39,7 @@ const words = "h1, h2, h3, p:not(.reading), .reading > *, .parents :is(strong, s
 
 test "a long report doesn't scroll sideways, and no words or numbers overlap" {
   set_time_limit(4m)
-  tab = helpers.open_report(helpers.long_season(each(12, 17)))
+  tab = helpers.open_report(helpers.long_diary(each(12, 17)))
   for (width, height) in [(1280, 800), (390, 760), (320, 480), (760, 390), (800, 1100)] {
     tab.resize(width, height)
     tab.click("Generation 4, larva 1")
@@ -85,7 +85,7 @@ fn Screen.put(self, name: Str, y: Int) {
 test "whichever larva is picked, and however, both it and its close-up are on the screen" {
   set_time_limit(4m)
   (width, height) = each((1280, 800), (390, 760), (320, 480), (760, 390), (800, 1100), (1280, 690))
-  tab = helpers.open_report(helpers.long_season(17))
+  tab = helpers.open_report(helpers.long_diary(17))
   tab.resize(width, height)
   screen = Screen { tab, width, height }
   (first, last) =

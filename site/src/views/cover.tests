@@ -1,19 +1,9 @@
-import test_tabs { BrowserTab, css, open_blank_tab, wait }
-import ../helpers { start_hunt, time_left }
+import test_tabs { BrowserTab, css, wait }
+import ../helpers { open_game, start_hunt, time_left }
 
 with test_tabs
 
 data Phone { tab: BrowserTab, width: F64, height: F64 }
-
-fn hunt_on_phone(width: Int, height: Int) -> Phone {
-  tab = open_blank_tab()
-  tab.add_touch_screen()
-  tab.resize(width, height)
-  tab.visit("/?tree=7")
-  tab.set_frame_rate(10)
-  start_hunt(tab)
-  Phone { tab, width: F64(width), height: F64(height) }
-}
 
 // A box is in the screen's pixels, even during a zoom.
 fn Phone.zoom(self) -> F64 { @tab.bounding_box(css(".field")).width / @width }
@@ -56,8 +46,9 @@ test "zoomed in on a corner, the hunt waits, and the whole message about it is o
 
   // These are the panel's top left corner, and the trunk's bottom right.
   (x, y) = each((5.0, 5.0), (385.0, 730.0))
-  phone = hunt_on_phone(390, 760)
-  tab = phone.tab
+  tab = open_game(device: helpers.phone(width: 390, height: 760))
+  start_hunt(tab)
+  phone = Phone { tab, width: 390.0, height: 760.0 }
   phone.pinch(x, y, 3.7)
   wait(2s)
   expect time_left(tab) == "29.9 s"
@@ -73,36 +64,40 @@ test "zoomed in on a corner, the hunt waits, and the whole message about it is o
 test "wherever and however far you pinch, it costs nothing, and the whole message is on screen" {
   set_time_limit(4m)
   (width, height) = each((390, 760), (760, 390), (320, 480))
-  phone = hunt_on_phone(width, height)
+  tab = open_game(device: helpers.phone(width: width, height: height))
+  start_hunt(tab)
+  phone = Phone { tab, width: F64(width), height: F64(height) }
   for step in 0..9 {
     (column, row) = (step % 3, step / 3)
     (x, y) = (phone.width * [0.05, 0.5, 0.95][column], phone.height * [0.03, 0.5, 0.9][row])
 
     // The fingers have most room to spread from a corner.
     phone.pinch(x, y, [2.5, 1.5, 1.1][column % 2 + row % 2])
-    expect phone.tab.texts(css(".tally")) == ["0 of 12 caught"]
+    expect tab.texts(css(".tally")) == ["0 of 12 caught"]
     phone.expect_readable_message()
     phone.let_go()
-    start_hunt(phone.tab, "Keep hunting")
+    start_hunt(tab, "Keep hunting")
   }
 }
 
 test "the message follows the screen over the page" {
   set_time_limit(2m)
-  phone = hunt_on_phone(390, 760)
+  tab = open_game(device: helpers.phone(width: 390, height: 760))
+  start_hunt(tab)
+  phone = Phone { tab, width: 390.0, height: 760.0 }
   phone.pinch(5.0, 5.0, 3.7)
-  before = phone.tab.bounding_box(css(".field"))
+  before = tab.bounding_box(css(".field"))
 
   // The focus moves the screen without changing the zoom.
-  phone.tab.focus("Sound")
+  tab.focus("Sound")
   wait(200ms)
-  expect phone.tab.bounding_box(css(".field")).y < before.y - 100.0
+  expect tab.bounding_box(css(".field")).y < before.y - 100.0
   phone.expect_readable_message()
 }
 
 test "whenever the trunk goes blank, the clock and pecks wait until it's back" {
   set_time_limit(2m)
-  tab = helpers.open_game()
+  tab = open_game()
 
   // The hunt has a new canvas, so it doesn't wait for this one.
   tab.fire_event(css("#trunk"), "contextlost")

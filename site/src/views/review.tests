@@ -53,7 +53,7 @@ test "generations 6, 10 and 14 lead to a rematch with the founders, and only 14 
   set_time_limit(4m)
   (hunted, generation, rematch, steps) =
     each((5, 6, "Rematch", 7), (10, 10, "Second rematch", 5), (15, 14, "Third rematch", 5))
-  tab = helpers.open_with(helpers.long_diary(hunted))
+  tab = open_game(diary: helpers.long_diary(hunted))
   helpers.give_up_on(tab, "Continue: Generation {generation}")
   expect tab.name_of(css(".steps")) == "Round {steps - 1} of {steps}"
   expect tab.count(css(".steps span")) == steps and tab.count(css(".steps .reached")) == steps - 1
@@ -133,7 +133,7 @@ test "in any review and any window, nothing lies over anything else, and all of 
     (5, "Continue: Generation 6", 0, false),
     (6, "Continue: Rematch", 0, true),
   )
-  tab = helpers.open_with(helpers.steady_diary(hunted))
+  tab = open_game(diary: helpers.steady_diary(hunted))
   start_hunt(tab, button)
   if is_unsaved {
     tab.store(:local, "season", json.encode(helpers.steady_diary(4)))

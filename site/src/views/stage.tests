@@ -2,7 +2,7 @@
 import math { tau }
 import random { Rng }
 import test_tabs { BrowserTab, css, wait }
-import ../helpers { first_spots, open_game, peck, start_hunt, time_left }
+import ../helpers { first_spots, open_game, peck, phone, start_hunt, time_left }
 import ../paint/pen { Point }
 import ../rules/layout { Frame, Spot }
 import ../rules/season { Season, Setup }
@@ -161,7 +161,7 @@ test "a pause takes nothing from the half second" {
 test "taps catch larvae while a thumb that has slid rests beside the trunk" {
   set_time_limit(2m)
   (x, y) = each((150.0, 70.0), (30.0, 750.0))
-  tab = helpers.open_on_phone(width: 390, height: 760)
+  tab = open_game(device: phone(width: 390, height: 760))
   start_hunt(tab)
   tab.finger_down(css(".field"), x, y, finger: 2)
   tab.finger_move(css(".field"), x, y - 20.0, finger: 2)
@@ -203,7 +203,7 @@ test "whatever a thumb does beside the trunk, each gesture on the trunk does wha
   var gestures = Gesture.all.list()
   rng.shuffle(edit gestures)
 
-  tab = helpers.open_on_phone(width: width, height: height)
+  tab = open_game(device: phone(width: width, height: height))
   thumb = Thumb { tab, x: 30.0, y: 30.0 }
   tab.click("Start hunting")
   if grip == :in_hunt { wait(2s) }
@@ -244,7 +244,7 @@ test "whatever a thumb does beside the trunk, each gesture on the trunk does wha
 
 test "in practice, a finger that scrolls the page doesn't peck, and a tap beside a thumb does" {
   set_time_limit(2m)
-  tab = helpers.open_on_phone(width: 390, height: 760)
+  tab = open_game(device: phone(width: 390, height: 760))
   touch(tab, helpers.bare_bark, :tall, 1)
   tab.finger_move(css("#trunk"), 14.0, -40.0)
   tab.finger_up()

@@ -1,6 +1,6 @@
 import json
-import test_tabs { BrowserTab, css, open_blank_tab, wait }
-import ../helpers { give_up_on, kept, open_with, start_hunt, steady_diary }
+import test_tabs { BrowserTab, css, wait }
+import ../helpers { give_up_on, kept, open_game, start_hunt, steady_diary }
 import ../rules/trunk { Wood }
 import ../saved { Diary }
 
@@ -10,7 +10,7 @@ const friends_link = "/?wood=pine&tree=42"
 
 test "a friend's link asks before it replaces a finished season, and Enter keeps that" {
   set_time_limit(2m)
-  tab = open_with(steady_diary(7), friends_link)
+  tab = open_game(diary: steady_diary(7), address: friends_link)
   tab.click("Start hunting")
   wait(2s)
   expect tab.count(css(".hud")) == 0
@@ -24,11 +24,10 @@ test "a friend's link asks before it replaces a finished season, and Enter keeps
 
 test "a season that's to be replaced stays saved until the new one's first hunt ends" {
   set_time_limit(2m)
-  tab = open_with(steady_diary(7), friends_link)
+  tab = open_game(diary: steady_diary(7), address: friends_link)
   tab.click("Start hunting")
   start_hunt(tab, "Replace it")
   tab.reload()
-  tab.set_frame_rate(10)
   expect kept(tab) == steady_diary(7)
 
   tab.click("Start hunting")
@@ -43,16 +42,15 @@ type Arrival = link | own_link | after_report | saved_meanwhile | saved_while_fr
 
 fn arrive(arrival: Arrival, diary: Diary) -> BrowserTab {
   match arrival {
-    :link => open_with(diary, friends_link)
-    :own_link => open_with(diary, "/?wood={diary.wood.name}&tree={diary.seed}")
+    :link => open_game(diary: diary, address: friends_link)
+    :own_link => open_game(diary: diary, address: "/?wood={diary.wood.name}&tree={diary.seed}")
     :after_report => {
-      tab = open_with(diary)
-      tab.click("See your last family tree")
+      tab = helpers.open_report(diary)
       tab.click("Hunt on a new tree")
       tab
     }
     :saved_meanwhile | :saved_while_frozen => {
-      tab = helpers.open_game()
+      tab = open_game()
       tab.store(:local, "season", json.encode(diary), is_heard: arrival == :saved_meanwhile)
       tab
     }
@@ -88,17 +86,15 @@ test "however a season came to be saved, nothing but Replace it begins another" 
 
 test "with nothing saved, or a damaged save, nothing is asked and the first hunt is saved" {
   set_time_limit(2m)
-  tab = open_blank_tab()
-  tab.store(:local, "season", each(none, some(`{"records":[oops]}`), some(`{"records":[]}`)))
-  tab.visit(friends_link)
-  tab.set_frame_rate(10)
+  save: Text? = each(none, some(`{"records":[oops]}`), some(`{"records":[]}`))
+  tab = open_game(raw_save: save, address: friends_link)
   give_up_on(tab, "Start hunting")
   expect kept(tab).seed == 42 and kept(tab).records.size == 1
 }
 
 test "the second half of a double click doesn't choose Replace it, which appears under it" {
   set_time_limit(2m)
-  tab = open_with(steady_diary(3))
+  tab = open_game(diary: steady_diary(3))
   tab.resize(390, 760)
   start = tab.bounding_box("Start hunting")
   tab.click("Start hunting")
@@ -112,7 +108,7 @@ test "the second half of a double click doesn't choose Replace it, which appears
 
 test "the small print says how far a season can go" {
   set_time_limit(2m)
-  tab = helpers.open_game()
+  tab = open_game()
   expect tab.has_text(css(".rules"), "6 generations of 12 larvae, 30 seconds a hunt.")
   expect tab.has_text(css(".rules"), "Then you can go on to 10 generations, and to 14.")
 }
