@@ -5,9 +5,9 @@ import json
 import time
 
 from support.chromium import Browser, new_profile, serve
+from support.seasons import oak_season
 
-HUNT = {"survival": [1000 * n for n in range(1, 12)] + [30000], "wrong_pecks": 5}
-OLD_SEASON = json.dumps({"wood": "oak", "frame": "wide", "seed": 7, "records": [HUNT] * 3})
+OLD_SEASON = oak_season("wide", 3, wrong_pecks=5)
 
 
 @contextlib.contextmanager
@@ -39,13 +39,13 @@ with new_profile() as profile:
 
     # A tab with an older version of the page saves a season, which this one goes on with.
     with until_crash("Continue: Generation 4") as browser:
-        browser.run(f"localStorage.season = {json.dumps(OLD_SEASON)}")
+        browser.save(OLD_SEASON)
         browser.visit(address)
         give_up_on(browser, "Continue: Generation 4")
 
     # A season that was replaced stays replaced, though it was the longer.
     with until_crash("Continue: Generation 5") as browser:
-        assert json.loads(browser.run("localStorage.season"))["records"][:3] == [HUNT] * 3
+        assert json.loads(browser.run("localStorage.season"))["records"][:3] == OLD_SEASON["records"]
         browser.click("Start hunting")
         time.sleep(1.5)
         give_up_on(browser, "Replace it")

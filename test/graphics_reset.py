@@ -4,18 +4,15 @@
 This imitates a reset. With --gpu it crashes a real GPU process, which is slow on a machine that
 has to draw that in software.
 """
-import json
 import sys
 import time
 
 from support.chromium import Browser, expect, new_profile, serve
+from support.seasons import oak_season
 
 HAS_GPU = "--gpu" in sys.argv
 GPU_FLAGS = ["--use-gl=angle", "--use-angle=swiftshader", "--enable-unsafe-swiftshader",
              "--ignore-gpu-blocklist", "--enable-gpu-rasterization"]
-
-HUNT = {"survival": [1000 * n for n in range(1, 12)] + [30000], "wrong_pecks": 0}
-SEASON = json.dumps({"wood": "oak", "frame": "tall", "seed": 7, "records": [HUNT] * 7})
 
 # This keeps every pen, on show or not, and the time left when the trunk was lost and restored.
 SPY = """
@@ -99,7 +96,7 @@ def check_running_hunt(browser):
 
 
 def check_report(browser):
-    browser.run(f"localStorage.season = {json.dumps(SEASON)}")
+    browser.save(oak_season("tall", 7))
     browser.visit(address)
     browser.click("See your last family tree")
     browser.wait_for_text("The family tree")

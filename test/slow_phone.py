@@ -1,18 +1,15 @@
 #!/usr/bin/env python3
 """A double tap doesn't skip the report on a phone that takes seconds to draw it."""
-import json
 import time
 
 from support.chromium import Browser, new_profile, serve
-
-HUNT = {"survival": [1000 * n for n in range(1, 12)] + [30000], "wrong_pecks": 0}
-SEASON = json.dumps({"wood": "oak", "frame": "tall", "seed": 7, "records": [HUNT] * 7})
+from support.seasons import oak_season
 
 address = serve()
 with new_profile() as profile, Browser(profile) as browser:
     browser.resize(390, 844, is_phone=True)
     browser.visit(address)
-    browser.run(f"localStorage.season = {json.dumps(SEASON)}")
+    browser.save(oak_season("tall", 7))
     browser.visit(address)
     x, y = browser.middle_of("See your last family tree")
     browser.send("Emulation.setCPUThrottlingRate", rate=6)

@@ -3,7 +3,7 @@ import math { tau }
 import random { Rng }
 import test_tabs { BrowserTab, css, role, wait }
 import ./helpers {
-  Device, bare_bark, color_at, open_game, open_report, peck, phone, setup, start_hunt,
+  Device, bare_bark, color_at, fits, open_game, open_report, peck, phone, setup, start_hunt,
   steady_season,
 }
 import ./paint/pen { Point }
@@ -45,7 +45,7 @@ test "on a phone the trunk is tall, a tap catches a larva, and no screen is too 
 
   start_hunt(tab)
   box = tab.bounding_box(css("#trunk"))
-  expect box.width > 350.0 and box.y >= 0.0 and box.y + box.height <= 700.0
+  expect box.width > 350.0 and fits(box, 360, 700, slack: 0.0)
   spot = Season(Setup { ..setup, frame: :tall }).scene(0).layout.spots[0]
   tab.finger_down(css("#trunk"), F64(spot.x) * box.width / 560.0, F64(spot.y) * box.width / 560.0)
   tab.finger_up()
@@ -83,7 +83,7 @@ test "wherever a larva can lie, nothing is over the trunk, in any window and wit
   for (width, height) in [(1280, 800), (844, 390), (700, 700), (320, 480)] {
     tab.resize(width, height)
     box = tab.bounding_box(css("#trunk"))
-    expect box.y >= 0.0 and box.y + box.height <= F64(height) + 0.5
+    expect fits(box, width, height)
     scale = box.width / F64(frame.width)
     for step in 0..25 {
       x = margin + (frame.width - 2 * margin) * (step % 5) / 4

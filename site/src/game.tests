@@ -1,7 +1,7 @@
 import test_tabs { BrowserTab, css, wait }
 import ./helpers {
-  Device, bare_bark, color_at, first_spots, open_game, other_bare_bark, phone, start_hunt,
-  time_left,
+  Device, bare_bark, color_at, first_spots, fits, open_game, other_bare_bark, phone, start_hunt,
+  time_left, trunk_shape,
 }
 
 with test_tabs
@@ -143,7 +143,7 @@ test "going to another tab pauses the hunt" {
 
 test "the whole trunk is in the window during a hunt, however the window changes" {
   set_time_limit(2m)
-  (first_width, ratio, narrowest) = each((1280, 880.0 / 780.0, 300.0), (400, 560.0 / 860.0, 200.0))
+  (first_width, frame, narrowest) = each((1280, Frame.wide, 300.0), (400, Frame.tall, 200.0))
   tab = open_game(device: Device { width: first_width })
   start_hunt(tab)
   for (width, height) in [
@@ -151,9 +151,7 @@ test "the whole trunk is in the window during a hunt, however the window changes
   ] {
     tab.resize(width, height)
     box = tab.bounding_box(css("#trunk"))
-    expect box.x >= 0.0 and box.x + box.width <= F64(width) + 0.5
-    expect box.y >= 0.0 and box.y + box.height <= F64(height) + 0.5
-    expect (box.width / box.height).is_near(ratio, 0.01) and box.width > narrowest
+    expect fits(box, width, height) and trunk_shape(tab) == frame and box.width > narrowest
     expect not box.overlaps(tab.bounding_box(css(".hud")))
   }
 }

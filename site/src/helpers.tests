@@ -1,6 +1,6 @@
 // Steps that the page's tests share. They all play tree number 7.
 import json
-import test_tabs { BrowserTab, TestColor, becomes_true, css, open_blank_tab, wait }
+import test_tabs { BoundingBox, BrowserTab, TestColor, becomes_true, css, open_blank_tab, wait }
 import ./paint/colors
 import ./rules/hunt { Time }
 import ./rules/layout { Frame, Spot }
@@ -78,6 +78,23 @@ pub fn color_at(tab: BrowserTab, spot: Spot) -> TestColor {
   tab.color_at(css("#trunk"), x, y)
 }
 
+// The shape of the trunk on the screen, if it has either.
+pub fn trunk_shape(tab: BrowserTab) -> Frame? {
+  box = tab.bounding_box(css("#trunk"))
+  ratio = box.width / box.height
+  if ratio.is_near(880.0 / 780.0, 0.01) { return :wide }
+  if ratio.is_near(560.0 / 860.0, 0.01) { return :tall }
+  none
+}
+
+// Whether the whole box is in a window of this size. `slack` allows for a fraction of a pixel.
+pub fn fits(box: BoundingBox, width: Int, height: Int, slack: F64 = 0.5) -> Bool {
+  box.x >= 0.0
+    and box.y >= 0.0
+    and box.x + box.width <= F64(width) + slack
+    and box.y + box.height <= F64(height) + slack
+}
+
 // No larva can reach this far into the margin.
 pub const bare_bark = Spot { x: 20, y: 20 }
 pub const other_bare_bark = Spot { x: 20, y: 60 }
@@ -112,16 +129,17 @@ pub fn steady_season(last_pace: Int = 2000, rematch_pace: Int = 500) -> Season {
   season
 }
 
-// The first hunts of the steady season.
-pub fn steady_diary(hunts: Int) -> Diary {
+// The first hunts of the steady season, as the page saved them before it saved a trunk's shape.
+pub fn shapeless_diary(hunts: Int) -> Diary {
   Diary { seed: setup.seed, records: steady_season().records[..hunts] }
 }
 
 fn lasting(survival: List<Time>) -> Record { Record { survival, wrong_pecks: 0 } }
 
-// The first hunts of a season of all 17. Its first six are the steady season's. Generations 6, 10
-// and 14 average 13.5, 24 and 21 seconds, and their rematches 5.25, 6 and 20.
-pub fn long_diary(hunts: Int) -> Diary {
+// The first hunts of a season of all 17, saved with the wide trunk. Its first six are the steady
+// season's. Generations 6, 10 and 14 average 13.5, 24 and 21 seconds, and their rematches 5.25, 6
+// and 20.
+pub fn wide_diary(hunts: Int) -> Diary {
   steady = steady_season().records
   tenth = [15, 30, 16, 18, 30, 30, 20, 22, 30, 23, 24, 30]
   fourteenth = [20, 20, 20, 25, 20, 20, 20, 27, 20, 20, 20, 20]
@@ -134,7 +152,7 @@ pub fn long_diary(hunts: Int) -> Diary {
   Diary { frame: :wide, seed: setup.seed, records: records[..hunts] }
 }
 
-pub fn long_season(hunts: Int) -> Season { long_diary(hunts).season(:wide, 0) }
+pub fn wide_season(hunts: Int) -> Season { wide_diary(hunts).season(:wide, 0) }
 
 // What the browser really holds, whatever the page believes.
 pub fn kept(tab: BrowserTab) -> Diary { json.decode<Diary>(tab.stored(:local, "season") else "") }

@@ -2,7 +2,8 @@ import json
 import random
 import test_tabs { BrowserTab, TestColor, css, role, wait }
 import ./helpers {
-  Device, catch_only, first_spots, give_up_on, kept, open_game, phone, setup, start_hunt,
+  Device, catch_only, first_spots, fits, give_up_on, kept, open_game, phone, setup, start_hunt,
+  trunk_shape,
 }
 import ./rules/hunt { Time }
 import ./rules/layout { Spot }
@@ -57,7 +58,7 @@ test "however a hunt is reached, it's on a stretch of trunk that this browser ha
     (11, "Continue: Second rematch"),
   )
   tab = open_game(
-    diary: if hunted < 7 { helpers.steady_diary(hunted) } else { helpers.long_diary(hunted) }
+    diary: if hunted < 7 { helpers.shapeless_diary(hunted) } else { helpers.wide_diary(hunted) }
   )
 
   // The hunt is begun, begun again after a reload, and begun in a second tab.
@@ -87,11 +88,6 @@ test "a damaged diary is ignored" {
   expect tab.texts(css(".panel > button")) == ["Start hunting"]
 }
 
-fn trunk_ratio(tab: BrowserTab) -> F64 {
-  box = tab.bounding_box(css("#trunk"))
-  box.width / box.height
-}
-
 test "a season that began on the wide trunk has its rematch on it, even on an upright phone" {
   set_time_limit(4m)
   tab = open_game(device: phone(width: 760, height: 390))
@@ -100,12 +96,7 @@ test "a season that began on the wide trunk has its rematch on it, even on an up
   tab.resize(390, 760)
   tab.reload()
   start_hunt(tab, "Continue: Rematch")
-  box = tab.bounding_box(css("#trunk"))
-  expect trunk_ratio(tab).is_near(880.0 / 780.0, 0.01)
-  expect box.x >= 0.0
-    and box.x + box.width <= 390.5
-    and box.y >= 0.0
-    and box.y + box.height <= 760.5
+  expect trunk_shape(tab) == :wide and fits(tab.bounding_box(css("#trunk")), 390, 760)
 
   var season = Season(Setup { ..setup, outing: 1 })
   for record in kept(tab).records { season.add(record) }
@@ -119,7 +110,7 @@ test "a season that began on the wide trunk has its rematch on it, even on an up
   }
 
   start_hunt(tab, "Replace it")
-  expect trunk_ratio(tab).is_near(560.0 / 860.0, 0.01)
+  expect trunk_shape(tab) == :tall
 }
 
 test "a season that was saved without a shape takes the window's, and then keeps it" {
@@ -143,7 +134,7 @@ test "a season that was saved without a shape takes the window's, and then keeps
   tab.resize(1280, 800)
   tab.reload()
   start_hunt(tab, "Continue: Generation 5")
-  expect trunk_ratio(tab).is_near(560.0 / 860.0, 0.01)
+  expect trunk_shape(tab) == :tall
 }
 
 fn warning(tab: BrowserTab) -> List<Text> { tab.texts(css(".unsaved p")) }
@@ -231,7 +222,7 @@ test "whatever happens to the save, a tab writes only over nothing or what it ha
   // `own` is the season that the tab last saved, continued or was told to replace.
   (hunted, way_in) =
     [(0, "Start hunting"), (1, "Continue: Generation 2"), (3, "Replace it")][seed % 3]
-  var own = helpers.steady_diary(hunted), button = way_in
+  var own = helpers.shapeless_diary(hunted), button = way_in
   tab = open_game(diary: own)
   if way_in == "Replace it" { tab.click("Start hunting") }
   for round in (if hunted == 1 { 1 } else { 0 })..=6 {
@@ -261,16 +252,16 @@ test "whatever happens to the save, a tab writes only over nothing or what it ha
 
 test "a yes covers the season that was named, and not one that's saved while the question shows" {
   set_time_limit(2m)
-  tab = open_game(diary: helpers.steady_diary(2))
+  tab = open_game(diary: helpers.shapeless_diary(2))
   tab.click("Start hunting")
-  tab.store(:local, "season", json.encode(helpers.steady_diary(3)))
+  tab.store(:local, "season", json.encode(helpers.shapeless_diary(3)))
   give_up_on(tab, "Replace it")
-  expect kept(tab) == helpers.steady_diary(3)
+  expect kept(tab) == helpers.shapeless_diary(3)
   expect warning(tab) == warning_of("an oak season (next: Generation 4)")
 
-  tab.store(:local, "season", json.encode(helpers.steady_diary(4)), is_heard: false)
+  tab.store(:local, "season", json.encode(helpers.shapeless_diary(4)), is_heard: false)
   tab.click("Save this one instead")
-  expect kept(tab) == helpers.steady_diary(4)
+  expect kept(tab) == helpers.shapeless_diary(4)
   expect warning(tab) == warning_of("an oak season (next: Generation 5)")
 }
 
@@ -280,9 +271,9 @@ test "after a save has failed, a tab still sees what another saves, and can stil
   tab.set_storage_full(true)
   give_up_on(tab, "Start hunting")
   tab.set_storage_full(false)
-  tab.store(:local, "season", json.encode(helpers.steady_diary(7)))
+  tab.store(:local, "season", json.encode(helpers.shapeless_diary(7)))
   give_up_on(tab, "Hunt their young")
-  expect kept(tab) == helpers.steady_diary(7)
+  expect kept(tab) == helpers.shapeless_diary(7)
 
   // The offer stays until it has worked.
   for is_full in [true, false] {
@@ -297,12 +288,12 @@ test "after a save has failed, a tab still sees what another saves, and can stil
 
 test "a diary of any shape, or of none, reads back as it was written" {
   frame = each(none, some(Frame.wide), some(Frame.tall))
-  written = Diary { ..helpers.steady_diary(7), frame }
+  written = Diary { ..helpers.shapeless_diary(7), frame }
   expect json.decode<Diary>(json.encode(written)) == written
 }
 
 test "a season of any length is named by its next hunt, or as finished after a rematch" {
-  names = List.filled_by(11, i => wording.season_name(helpers.long_diary(i + 7)))
+  names = List.filled_by(11, i => wording.season_name(helpers.wide_diary(i + 7)))
   expect names == [
     "a finished oak season",
     "an oak season (next: Generation 8)",
@@ -316,7 +307,7 @@ test "a season of any length is named by its next hunt, or as finished after a r
     "an oak season (next: Third rematch)",
     "a finished oak season",
   ]
-  expect json.decode<Diary>(json.encode(helpers.long_diary(17))) == helpers.long_diary(17)
+  expect json.decode<Diary>(json.encode(helpers.wide_diary(17))) == helpers.wide_diary(17)
 }
 
 test "the backup replaces a save that a crash has undone, but none that was made after it" {
@@ -331,7 +322,7 @@ test "the backup replaces a save that a crash has undone, but none that was made
   expect tab.is_visible("Continue: Generation 3") and kept(tab) == latest
 
   // An older version of the page saves with no number.
-  tab.store(:local, "season", json.encode(helpers.steady_diary(1)))
+  tab.store(:local, "season", json.encode(helpers.shapeless_diary(1)))
   tab.reload()
-  expect tab.is_visible("Continue: Generation 2") and kept(tab) == helpers.steady_diary(1)
+  expect tab.is_visible("Continue: Generation 2") and kept(tab) == helpers.shapeless_diary(1)
 }

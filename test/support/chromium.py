@@ -102,6 +102,9 @@ class Browser:
         self.send("Page.navigate", url=address)
         self.wait_for_text("Start hunting")
 
+    def save(self, season):
+        self.run(f"localStorage.season = {json.dumps(json.dumps(season))}")
+
     def text(self):
         return self.run("document.body?.innerText ?? ''")
 

@@ -1,5 +1,5 @@
 import test_tabs { css }
-import ../helpers { long_season, open_report, steady_season }
+import ../helpers { open_report, steady_season, wide_season }
 import ../rules/disguise { Disguise }
 import ../saved { Diary }
 
@@ -44,7 +44,7 @@ test "each chart shows its own trait, from the first generation to the last" {
 test "a longer season's charts have a column for every generation" {
   set_time_limit(2m)
   (hunts, generations, width) = each((12, 10, 33), (17, 14, 24))
-  season = long_season(hunts)
+  season = wide_season(hunts)
   tab = open_report(Diary.of(season))
   for chart in 1..=4 {
     figure = ".charts figure:nth-child({chart})"

@@ -1,5 +1,5 @@
 import test_tabs { css }
-import ../helpers { long_season, open_report, steady_season }
+import ../helpers { open_report, steady_season, wide_season }
 import ../saved { Diary }
 
 with test_tabs
@@ -69,7 +69,7 @@ test "a longer season's tree has every generation, each with the fates of its ow
   set_time_limit(2m)
   (hunts, generations, champion, fate) =
     each((12, 10, 2, "never found"), (17, 14, 8, "eaten after 27.0 s"))
-  season = long_season(hunts)
+  season = wide_season(hunts)
   tab = open_report(Diary.of(season))
   expect tab.count(css(".tree input")) == 12 * generations
   expect tab.count(css(".tree path")) == 12 * (generations - 1)

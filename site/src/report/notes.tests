@@ -1,5 +1,5 @@
 import test_tabs { css }
-import ../helpers { long_diary, open_report, steady_season }
+import ../helpers { open_report, steady_season, wide_diary }
 import ../saved { Diary }
 
 with test_tabs
@@ -24,7 +24,7 @@ test "the notes give each hunt's figures, and rank the places" {
 test "a longer season lists its hunts as they were played, and counts each larva once" {
   set_time_limit(2m)
   (hunts, larvae) = each((12, 120), (17, 168))
-  tab = open_report(long_diary(hunts))
+  tab = open_report(wide_diary(hunts))
   later: List<Text> = [
     "Generation 6 11 5 13.5 s",
     "Rematch 11 0 5.3 s",

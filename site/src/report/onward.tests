@@ -1,6 +1,7 @@
 import test_tabs { BrowserTab, css, wait }
 import ../helpers {
-  Device, catch_only, give_up_on, kept, long_diary, long_season, open_game, open_report, start_hunt,
+  Device, catch_only, fits, give_up_on, kept, open_game, open_report, start_hunt, trunk_shape,
+  wide_diary, wide_season,
 }
 import ../rules/hunt { Time }
 import ../rules/layout { Spot }
@@ -13,17 +14,12 @@ const offer = "Breed four more generations"
 
 fn buttons(tab: BrowserTab) -> List<Text> { tab.texts(css(".panel > button, .onward button")) }
 
-fn is_on_wide_trunk(tab: BrowserTab) -> Bool {
-  box = tab.bounding_box(css("#trunk"))
-  (box.width / box.height).is_near(880.0 / 780.0, 0.01)
-}
-
 test "the offer shows generation 6's parents, and starts their young, whatever the rematch was" {
   set_time_limit(2m)
-  var diary = long_diary(7)
+  var diary = wide_diary(7)
   if each(false, true) { diary.records[6].survival = List.filled(12, 30_000) }
   tab = open_report(diary)
-  var season = long_season(7)
+  var season = wide_season(7)
   expect tab.texts(css(".parents li")) == ["Missed 4 young", "22.0 s 4 young", "20.0 s 4 young"]
   for rank, parent in [11, 10, 9] {
     expect helpers.portrays(tab, ".parents li:nth-child({rank + 1})", season.broods[5][parent])
@@ -44,24 +40,24 @@ test "the offer shows generation 6's parents, and starts their young, whatever t
 
 test "after ten generations the offer shows the tenth's parents, and after fourteen there's none" {
   set_time_limit(2m)
-  tab = open_report(long_diary(12))
+  tab = open_report(wide_diary(12))
   expect tab.texts(css(".parents li")) == [3, 3, 2, 2, 2].map(young => "Missed {young} young")
-  tenth = long_season(12).broods[9]
+  tenth = wide_season(12).broods[9]
   for rank, parent in [1, 4, 5, 8, 11] {
     expect helpers.portrays(tab, ".parents li:nth-child({rank + 1})", tenth[parent])
   }
 
   start_hunt(tab, offer)
-  expect tab.texts(css("h1")) == ["Generation 11"] and kept(tab) == long_diary(12)
+  expect tab.texts(css("h1")) == ["Generation 11"] and kept(tab) == wide_diary(12)
 
-  last = open_report(long_diary(17))
+  last = open_report(wide_diary(17))
   expect last.texts(css(".onward")) == ["Fourteen generations is the most that a season can have."]
 }
 
 test "a season, played by hand from its sixth generation to its fourteenth, survives a reload" {
   set_time_limit(6m)
-  tab = open_report(long_diary(7))
-  var season = long_season(7), stretches = List<List<Int>>()
+  tab = open_report(wide_diary(7))
+  var season = wide_season(7), stretches = List<List<Int>>()
   for catches in [[1, 2, 3, 2, 9], [3, 1, 2, 4, 6]] {
     season.breed_on()
     for step, button in [offer] + List.filled(3, "Hunt their young") + ["Start the rematch"] {
@@ -97,7 +93,7 @@ test "going on saves nothing until its first hunt ends, and then the last report
   set_time_limit(4m)
   (hunts, generations, figure) = each((7, 6, "2.6"), (12, 10, "4.0"))
   next = "Generation {generations + 2}"
-  tab = open_report(long_diary(hunts))
+  tab = open_report(wide_diary(hunts))
   before = tab.stored(:local, "season")
   start_hunt(tab, offer)
   tab.reload()
@@ -124,23 +120,22 @@ test "until the next rematch has been hunted, the report is just what it was at 
   set_time_limit(2m)
   (finished, hunts) = each((7, 11), (12, 16))
   chapters = css(".verdict > :is(h1, p), .bouts, .chapter")
-  earlier = open_report(long_diary(finished)).texts(chapters)
-  expect open_report(long_diary(hunts)).texts(chapters) == earlier
+  earlier = open_report(wide_diary(finished)).texts(chapters)
+  expect open_report(wide_diary(hunts)).texts(chapters) == earlier
 }
 
 test "before the first rematch, there's no family tree to see" {
   set_time_limit(2m)
-  expect buttons(open_game(diary: long_diary(6))) == ["Start hunting", "Continue: Rematch"]
+  expect buttons(open_game(diary: wide_diary(6))) == ["Start hunting", "Continue: Rematch"]
 }
 
 test "when two tabs go on at once, both keep the season's shape, and the first to finish is saved" {
   set_time_limit(2m)
-  first = open_report(long_diary(7))
+  first = open_report(wide_diary(7))
   second = open_game(device: Device { width: 390, height: 760 }, address: "/")
   second.click("See your last family tree")
   for tab in [first, second] { start_hunt(tab, offer) }
-  box = second.bounding_box(css("#trunk"))
-  expect is_on_wide_trunk(second) and box.x >= 0.0 and box.x + box.width <= 390.5
+  expect trunk_shape(second) == :wide and fits(second.bounding_box(css("#trunk")), 390, 760)
 
   helpers.peck(first, helpers.bare_bark)
   for tab in [first, second] { tab.click("Give up") }
@@ -154,8 +149,8 @@ test "when two tabs go on at once, both keep the season's shape, and the first t
 
 test "a season that was saved without a shape takes the one that the window has as it goes on" {
   set_time_limit(2m)
-  tab = open_report(Diary { ..long_diary(7), frame: none })
+  tab = open_report(Diary { ..wide_diary(7), frame: none })
   tab.resize(390, 760)
   give_up_on(tab, offer)
-  expect not is_on_wide_trunk(tab) and kept(tab).frame == :tall and kept(tab).records.size == 8
+  expect trunk_shape(tab) == :tall and kept(tab).frame == :tall and kept(tab).records.size == 8
 }

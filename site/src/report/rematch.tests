@@ -1,5 +1,5 @@
 import test_tabs { css }
-import ../helpers { long_season, open_report, steady_season }
+import ../helpers { open_report, steady_season, wide_season }
 import ../saved { Diary }
 
 with test_tabs
@@ -47,7 +47,7 @@ test "the headline and the bars use the newest generation, and the rematch that 
       "third rematch 0 missed 20.0 s",
     ),
   )
-  season = long_season(hunts)
+  season = wide_season(hunts)
   tab = open_report(Diary.of(season))
   expect tab.texts(css("h1")) == [headline]
   expect tab.texts(css(".bouts p")) == [

@@ -1,5 +1,5 @@
 import test_tabs { BoundingBox, BrowserTab, css, wait }
-import ../helpers { catch_only, open_game, setup, start_hunt }
+import ../helpers { catch_only, fits, open_game, setup, start_hunt }
 import ../rules/hunt { Time }
 import ../rules/season { Record, Season }
 
@@ -39,7 +39,7 @@ const words = "h1, h2, h3, p:not(.reading), .reading > *, .parents :is(strong, s
 
 test "a long report doesn't scroll sideways, and no words or numbers overlap" {
   set_time_limit(4m)
-  tab = helpers.open_report(helpers.long_diary(each(12, 17)))
+  tab = helpers.open_report(helpers.wide_diary(each(12, 17)))
   for (width, height) in [(1280, 800), (390, 760), (320, 480), (760, 390), (800, 1100)] {
     tab.resize(width, height)
     tab.click("Generation 4, larva 1")
@@ -66,11 +66,7 @@ fn Screen.expect_picked(self, name: Str) {
   wait(200ms)
   expect @tab.is_checked(name) and @tab.texts(css(".specimen h3")) == [name]
   (larva, card) = (@tab.bounding_box(node(name)), @tab.bounding_box(css(".specimen")))
-  for box in [larva, card] {
-    expect box.x >= 0.0 and box.x + box.width <= F64(@width)
-    expect box.y >= 0.0 and box.y + box.height <= F64(@height)
-  }
-
+  for box in [larva, card] { expect fits(box, @width, @height, slack: 0.0) }
   expect not larva.overlaps(card)
 }
 
@@ -85,7 +81,7 @@ fn Screen.put(self, name: Str, y: Int) {
 test "whichever larva is picked, and however, both it and its close-up are on the screen" {
   set_time_limit(4m)
   (width, height) = each((1280, 800), (390, 760), (320, 480), (760, 390), (800, 1100), (1280, 690))
-  tab = helpers.open_report(helpers.long_diary(17))
+  tab = helpers.open_report(helpers.wide_diary(17))
   tab.resize(width, height)
   screen = Screen { tab, width, height }
   (first, last) =

@@ -4,11 +4,12 @@ import math { tau }
 import random { Rng }
 import ./disguise { Place }
 import ./layout { Frame, Layout }
-import ./season { Record }
+import ./season { Record, Season, Setup }
 import ./trunk { Trunk, Wood }
 
 const hunts = 200
 
+// This bird takes 4 seconds over each larva, and never pecks wrongly.
 fn hunt_carefully(layout: Layout) -> Hunt {
   var hunt = Hunt(layout)
   for spot in layout.spots {
@@ -17,6 +18,23 @@ fn hunt_carefully(layout: Layout) -> Hunt {
   }
 
   hunt
+}
+
+test "clicking at random catches under one larva a hunt, and a slow look catches seven" {
+  frame = each(Frame.wide, Frame.tall)
+  var lucky_catches = 0, rng = random.new(1)
+  for seed in 0..200 {
+    layout = Season(Setup { wood: :oak, frame, seed: u32(seed) }).scene(0).layout
+    var blanket = Hunt(layout)
+    while not blanket.is_over() {
+      _ = blanket.peck(Spot { x: rng.below(frame.width), y: rng.below(frame.height) })
+    }
+
+    expect hunt_carefully(layout).caught_count() == 7 and blanket.caught_count() < 7
+    lucky_catches += blanket.caught_count()
+  }
+
+  expect lucky_catches < 200
 }
 
 // A blind bird knows which kind of place the brood is in. It pecks at least `depth` inside that,
@@ -165,7 +183,7 @@ test "even a blind bird that knows the odds of every spot catches fewer than a s
   expect catches_by_odds(wood, place, 0, 60, cunning) < most_catches * hunts
 }
 
-test "so does one that has imagined 300 broods on the moss, whichever free pecks it tries for" {
+test "a blind bird that has imagined 300 broods catches fewer than a slow look, by any free pecks" {
   set_time_limit(4m)
   cunning = each(Cunning.double_clicks, Cunning.rims)
   expect catches_by_odds(:oak, :moss, 1000, 300, cunning) < 7 * hunts

@@ -1,6 +1,5 @@
 import ../helpers
 import ./hunt { Time }
-import ./layout { Spot }
 
 // Plays all the generations as a bird that needs `time_to_find` to spot each disguise.
 fn season_against(seed: u32, time_to_find: fn(Disguise) -> Int) -> Season {
@@ -61,28 +60,6 @@ test "the rematch brings back the founders on new bark, and breeds nobody" {
   expect season.scene(6).trunk != season.scene(0).trunk
   season.add(season.records[0])
   expect season.next_round() is none and season.broods.size == 6
-}
-
-test "clicking at random catches under one larva a hunt, and a slow look catches seven" {
-  frame = each(Frame.wide, Frame.tall)
-  var lucky_catches = 0, rng = random.new(1)
-  for seed in 0..200 {
-    layout = Season(Setup { wood: :oak, frame, seed: u32(seed) }).scene(0).layout
-    var careful = Hunt(layout), blanket = Hunt(layout)
-    for spot in layout.spots {
-      careful.wait(4000)
-      _ = careful.peck(spot)
-    }
-
-    while not blanket.is_over() {
-      _ = blanket.peck(Spot { x: rng.below(frame.width), y: rng.below(frame.height) })
-    }
-
-    expect careful.caught_count() == 7 and blanket.caught_count() < 7
-    lucky_catches += blanket.caught_count()
-  }
-
-  expect lucky_catches < 200
 }
 
 fn season_of(setup: Setup, hunts: [[Time; 12]], wrong_pecks: Size = 0) -> Season {

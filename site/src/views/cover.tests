@@ -1,18 +1,19 @@
 import test_tabs { BrowserTab, css, wait }
-import ../helpers { open_game, start_hunt, time_left }
+import ../helpers { fits, open_game, start_hunt, time_left }
 
 with test_tabs
 
-data Phone { tab: BrowserTab, width: F64, height: F64 }
+data Phone { tab: BrowserTab, width: Int, height: Int }
 
 // A box is in the screen's pixels, even during a zoom.
-fn Phone.zoom(self) -> F64 { @tab.bounding_box(css(".field")).width / @width }
+fn Phone.zoom(self) -> F64 { @tab.bounding_box(css(".field")).width / F64(@width) }
 
 // Holds a finger at a point, and slides another toward the far corner. How much one slide zooms
 // varies from run to run, so this goes on until it's enough. The zoom lasts while they're down.
 fn Phone.pinch(self, x: F64, y: F64, zoom: F64) {
-  across = (if x > @width / 2.0 { 0.0 } else { @width }) - x
-  down = (if y > @height / 2.0 { 0.0 } else { @height }) - y
+  (width, height) = (F64(@width), F64(@height))
+  across = (if x > width / 2.0 { 0.0 } else { width }) - x
+  down = (if y > height / 2.0 { 0.0 } else { height }) - y
   @tab.finger_down(css(".field"), x, y)
   @tab.finger_down(css(".field"), x + across / 10.0, y + down / 10.0, finger: 2)
   for step in 3..20 {
@@ -36,8 +37,7 @@ fn message() -> Text { css("p", showing: "Zoom out") }
 
 fn Phone.expect_readable_message(self) {
   box = @tab.bounding_box(message())
-  expect box.x >= 0.0 and box.x + box.width <= @width
-  expect box.y >= 0.0 and box.y + box.height <= @height
+  expect fits(box, @width, @height, slack: 0.0)
   expect box.width > 200.0 and box.height > 20.0 and not @tab.overflows_horizontally(message())
 }
 
@@ -48,7 +48,7 @@ test "zoomed in on a corner, the hunt waits, and the whole message about it is o
   (x, y) = each((5.0, 5.0), (385.0, 730.0))
   tab = open_game(device: helpers.phone(width: 390, height: 760))
   start_hunt(tab)
-  phone = Phone { tab, width: 390.0, height: 760.0 }
+  phone = Phone { tab, width: 390, height: 760 }
   phone.pinch(x, y, 3.7)
   wait(2s)
   expect time_left(tab) == "29.9 s"
@@ -66,10 +66,10 @@ test "wherever and however far you pinch, it costs nothing, and the whole messag
   (width, height) = each((390, 760), (760, 390), (320, 480))
   tab = open_game(device: helpers.phone(width: width, height: height))
   start_hunt(tab)
-  phone = Phone { tab, width: F64(width), height: F64(height) }
+  phone = Phone { tab, width, height }
   for step in 0..9 {
     (column, row) = (step % 3, step / 3)
-    (x, y) = (phone.width * [0.05, 0.5, 0.95][column], phone.height * [0.03, 0.5, 0.9][row])
+    (x, y) = (F64(width) * [0.05, 0.5, 0.95][column], F64(height) * [0.03, 0.5, 0.9][row])
 
     // The fingers have most room to spread from a corner.
     phone.pinch(x, y, [2.5, 1.5, 1.1][column % 2 + row % 2])
@@ -84,7 +84,7 @@ test "the message follows the screen over the page" {
   set_time_limit(2m)
   tab = open_game(device: helpers.phone(width: 390, height: 760))
   start_hunt(tab)
-  phone = Phone { tab, width: 390.0, height: 760.0 }
+  phone = Phone { tab, width: 390, height: 760 }
   phone.pinch(5.0, 5.0, 3.7)
   before = tab.bounding_box(css(".field"))
 

@@ -1,6 +1,6 @@
 import json
 import test_tabs { BoundingBox, BrowserTab, css, wait }
-import ../helpers { catch_only, first_spots, open_game, start_hunt }
+import ../helpers { catch_only, first_spots, fits, open_game, start_hunt }
 import ../rules/season { Season, Setup }
 
 with test_tabs
@@ -53,7 +53,7 @@ test "generations 6, 10 and 14 lead to a rematch with the founders, and only 14 
   set_time_limit(4m)
   (hunted, generation, rematch, steps) =
     each((5, 6, "Rematch", 7), (10, 10, "Second rematch", 5), (15, 14, "Third rematch", 5))
-  tab = open_game(diary: helpers.long_diary(hunted))
+  tab = open_game(diary: helpers.wide_diary(hunted))
   helpers.give_up_on(tab, "Continue: Generation {generation}")
   expect tab.name_of(css(".steps")) == "Round {steps - 1} of {steps}"
   expect tab.count(css(".steps span")) == steps and tab.count(css(".steps .reached")) == steps - 1
@@ -81,13 +81,6 @@ fn parts(tab: BrowserTab) -> List<BoundingBox> {
 fn expect_no_overlap(tab: BrowserTab) {
   boxes = parts(tab)
   for i, box in boxes { expect not boxes[..i].any(other => other.overlaps(box)) }
-}
-
-fn fits(box: BoundingBox, width: Int, height: Int) -> Bool {
-  box.x >= 0.0
-    and box.y >= 0.0
-    and box.x + box.width <= F64(width) + 0.5
-    and box.y + box.height <= F64(height) + 0.5
 }
 
 // Scrolls to the end, and expects each part to be on the screen, whole, at some point.
@@ -133,10 +126,10 @@ test "in any review and any window, nothing lies over anything else, and all of 
     (5, "Continue: Generation 6", 0, false),
     (6, "Continue: Rematch", 0, true),
   )
-  tab = open_game(diary: helpers.steady_diary(hunted))
+  tab = open_game(diary: helpers.shapeless_diary(hunted))
   start_hunt(tab, button)
   if is_unsaved {
-    tab.store(:local, "season", json.encode(helpers.steady_diary(4)))
+    tab.store(:local, "season", json.encode(helpers.shapeless_diary(4)))
   }
 
   catch_only(tab, first_spots, List.filled_by(catches, i => i), 200ms)

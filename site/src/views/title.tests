@@ -1,6 +1,6 @@
 import json
 import test_tabs { BrowserTab, css, wait }
-import ../helpers { give_up_on, kept, open_game, start_hunt, steady_diary }
+import ../helpers { give_up_on, kept, open_game, shapeless_diary, start_hunt }
 import ../rules/trunk { Wood }
 import ../saved { Diary }
 
@@ -10,7 +10,7 @@ const friends_link = "/?wood=pine&tree=42"
 
 test "a friend's link asks before it replaces a finished season, and Enter keeps that" {
   set_time_limit(2m)
-  tab = open_game(diary: steady_diary(7), address: friends_link)
+  tab = open_game(diary: shapeless_diary(7), address: friends_link)
   tab.click("Start hunting")
   wait(2s)
   expect tab.count(css(".hud")) == 0
@@ -24,11 +24,11 @@ test "a friend's link asks before it replaces a finished season, and Enter keeps
 
 test "a season that's to be replaced stays saved until the new one's first hunt ends" {
   set_time_limit(2m)
-  tab = open_game(diary: steady_diary(7), address: friends_link)
+  tab = open_game(diary: shapeless_diary(7), address: friends_link)
   tab.click("Start hunting")
   start_hunt(tab, "Replace it")
   tab.reload()
-  expect kept(tab) == steady_diary(7)
+  expect kept(tab) == shapeless_diary(7)
 
   tab.click("Start hunting")
   give_up_on(tab, "Replace it")
@@ -66,7 +66,7 @@ test "however a season came to be saved, nothing but Replace it begins another" 
     (Arrival.saved_meanwhile, Wood.pine, 6, "a pine season (next: Rematch)"),
     (Arrival.saved_while_frozen, Wood.birch, 7, "a finished birch season"),
   )
-  diary = Diary { ..steady_diary(hunts), wood }
+  diary = Diary { ..shapeless_diary(hunts), wood }
   tab = arrive(arrival, diary)
   outings = tab.stored(:local, "outings")
   for key in ["enter", "space", "escape"] {
@@ -94,7 +94,7 @@ test "with nothing saved, or a damaged save, nothing is asked and the first hunt
 
 test "the second half of a double click doesn't choose Replace it, which appears under it" {
   set_time_limit(2m)
-  tab = open_game(diary: steady_diary(3))
+  tab = open_game(diary: shapeless_diary(3))
   tab.resize(390, 760)
   start = tab.bounding_box("Start hunting")
   tab.click("Start hunting")
