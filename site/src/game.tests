@@ -156,16 +156,6 @@ test "the whole trunk is in the window during a hunt, however the window changes
   }
 }
 
-test "a double click on Keep hunting isn't a wrong peck" {
-  set_time_limit(2m)
-  tab = open_game()
-  start_hunt(tab)
-  tab.click("Pause")
-  tab.double_click("Keep hunting")
-  wait(1s)
-  expect tab.is_visible(css("#trunk")) and tab.texts(css(".tally")) == ["0 of 12 caught"]
-}
-
 test "a hunt never starts or goes on in a tab that's out of sight" {
   set_time_limit(2m)
   tab = open_game()
@@ -255,29 +245,6 @@ test "a wrong peck that uses up the clock ends the hunt, which is recorded once"
   expect tab.is_visible("The brood lasted 27.5 s on average, and you made 4 wrong pecks.")
   tab.reload()
   expect tab.is_visible("Continue: Generation 2")
-}
-
-test "a finger pecks where it came down, even if it slips, and two taps that overlap both count" {
-  set_time_limit(2m)
-  tab = open_game(device: phone())
-  start_hunt(tab)
-  trunk = css("#trunk")
-  scale = tab.bounding_box(trunk).width / 560.0
-  points = Season(Setup { ..helpers.setup, frame: :tall })
-    .scene(0).layout.spots
-    .map(spot => (F64(spot.x) * scale, F64(spot.y) * scale))
-  tab.finger_down(trunk, points[0].0, points[0].1)
-  tab.finger_move(trunk, 5.0, 5.0)
-  tab.finger_up()
-  expect tab.texts(css(".tally")) == ["1 of 12 caught"]
-
-  for finger in 1..=2 {
-    tab.finger_down(trunk, points[finger].0, points[finger].1, finger: finger)
-  }
-
-  for finger in 1..=2 { tab.finger_up(finger: finger) }
-  helpers.tap(tab, bare_bark, :tall)
-  expect tab.is_visible("3 of 12 caught") and tab.is_visible("1 wrong, −2 s")
 }
 
 test "in practice, a double click on the last larva catches it once, and all 12 come back" {

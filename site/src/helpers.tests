@@ -134,6 +134,11 @@ pub fn shapeless_diary(hunts: Int) -> Diary {
   Diary { seed: setup.seed, records: steady_season().records[..hunts] }
 }
 
+// A save in which every hunt went as the steady season's first did.
+pub fn same_hunts(hunts: Int, frame: Frame?) -> Diary {
+  Diary { frame, seed: setup.seed, records: List.filled(hunts, steady_season().records[0]) }
+}
+
 fn lasting(survival: List<Time>) -> Record { Record { survival, wrong_pecks: 0 } }
 
 // The first hunts of a season of all 17, saved with the wide trunk. Its first six are the steady

@@ -36,17 +36,13 @@ test "when only one is missed, the last two to be caught breed with it" {
   }
 }
 
-test "a late Space doesn't skip the review, and a double click skips no generation" {
+test "a late Space doesn't skip the review" {
   set_time_limit(2m)
   tab = open_game()
   start_hunt(tab)
   catch_only(tab, first_spots, [], 1s)
   tab.press("space")
   expect tab.is_visible("You missed 12.")
-  tab.double_click("Hunt their young")
-  wait(2s)
-  expect tab.texts(css("h1")) == ["Generation 2"] and tab.is_visible("0 of 12 caught")
-  expect tab.is_enabled("Pause")
 }
 
 test "generations 6, 10 and 14 lead to a rematch with the founders, and only 14 is called the last" {

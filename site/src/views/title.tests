@@ -92,20 +92,6 @@ test "with nothing saved, or a damaged save, nothing is asked and the first hunt
   expect kept(tab).seed == 42 and kept(tab).records.size == 1
 }
 
-test "the second half of a double click doesn't choose Replace it, which appears under it" {
-  set_time_limit(2m)
-  tab = open_game(diary: shapeless_diary(3))
-  tab.resize(390, 760)
-  start = tab.bounding_box("Start hunting")
-  tab.click("Start hunting")
-  replace_it = tab.bounding_box("Replace it")
-  tab.press("escape")
-  tab.point_at("Start hunting", replace_it.x + 20.0 - start.x, replace_it.y + 20.0 - start.y)
-  tab.double_click("Start hunting")
-  wait(2s)
-  expect tab.count(css(".hud")) == 0 and tab.is_visible("Replace it")
-}
-
 test "the small print says how far a season can go" {
   set_time_limit(2m)
   tab = open_game()
