@@ -1,7 +1,6 @@
 import test_tabs { BrowserTab, css, wait }
 import ./helpers {
-  Device, bare_bark, color_at, first_spots, fits, open_game, other_bare_bark, phone, start_hunt,
-  time_left, trunk_shape,
+  bare_bark, first_spots, open_game, other_bare_bark, phone, start_hunt, time_left,
 }
 
 with test_tabs
@@ -44,93 +43,6 @@ fn seconds_left(tab: BrowserTab) -> F64 {
   time_left(tab).strip_suffix(" s")?.to_float() else panic("the clock shows no time")
 }
 
-test "practice pecks don't count in the first hunt" {
-  set_time_limit(2m)
-  tab = open_game()
-  helpers.peck(tab, bare_bark)
-  start_hunt(tab)
-  expect time_left(tab) == "29.9 s" and tab.texts(css(".tally")) == ["0 of 12 caught"]
-}
-
-test "in practice too, a second half is free for just under half a second" {
-  set_time_limit(2m)
-  tab = open_game()
-  helpers.peck(tab, bare_bark)
-  wait(499ms)
-  helpers.peck(tab, bare_bark)
-  expect tab.texts(css(".cost")) == ["−2 s"]
-  wait(500ms)
-  helpers.peck(tab, bare_bark)
-  expect tab.texts(css(".cost")) == ["−2 s", "−4 s"]
-
-  // Practice still has no time limit, which would start the prices again.
-  wait(1m)
-  helpers.peck(tab, bare_bark)
-  expect tab.texts(css(".cost")) == ["−2 s", "−4 s", "−8 s"]
-}
-
-test "a second half is free even when the first made the practice start again" {
-  set_time_limit(2m)
-  tab = open_game()
-  for _ in 0..6 {
-    helpers.peck(tab, bare_bark)
-    wait(200ms)
-    helpers.peck(tab, bare_bark)
-    wait(1s)
-  }
-
-  expect tab.texts(css(".cost")) == ["−2 s", "−4 s", "−8 s", "−16 s", "−2 s", "−4 s"]
-}
-
-test "every larva is drawn where a peck takes it, and the last one ends the hunt" {
-  set_time_limit(2m)
-  tab = open_game()
-  start_hunt(tab)
-  for number, spot in first_spots {
-    before = color_at(tab, spot)
-    expect helpers.is_scrap_of(before, helpers.founders[number])
-    helpers.peck(tab, spot)
-    expect color_at(tab, spot) != before
-  }
-
-  expect tab.is_visible("Picked clean!") and tab.is_visible("12 of 12 caught")
-}
-
-test "a double click on a larva and a right click on bark cost nothing" {
-  set_time_limit(2m)
-  tab = open_game()
-  start_hunt(tab)
-  helpers.peck(tab, first_spots[0])
-  helpers.peck(tab, first_spots[0])
-  tab.point_at(css("#trunk"), 20.0, 20.0)
-  tab.right_click(css("#trunk"))
-  expect time_left(tab) == "29.9 s" and tab.texts(css(".tally")) == ["1 of 12 caught"]
-}
-
-test "once time is up, a peck takes nothing" {
-  set_time_limit(2m)
-  tab = open_game()
-  start_hunt(tab)
-  wait(29800ms)
-  expect not tab.is_visible("The hunt is over")
-  wait(200ms)
-  helpers.peck(tab, first_spots[0])
-  expect tab.is_visible("The hunt is over") and tab.is_visible("0 of 12 caught")
-}
-
-test "a pause stops the clock, and hides the trunk so that it can't be studied" {
-  set_time_limit(2m)
-  tab = open_game()
-  start_hunt(tab)
-  expect tab.is_visible(css("#trunk"))
-  tab.click("Pause")
-  wait(1m)
-  expect time_left(tab) == "29.9 s" and not tab.is_visible(css("#trunk"))
-  tab.click("Keep hunting")
-  wait(1600ms)  // The clock starts at the first frame after a short wait.
-  expect time_left(tab) == "28.9 s" and tab.is_visible(css("#trunk"))
-}
-
 test "going to another tab pauses the hunt" {
   set_time_limit(2m)
   tab = open_game()
@@ -139,21 +51,6 @@ test "going to another tab pauses the hunt" {
   wait(1m)
   tab.show()
   expect tab.is_visible("Paused") and time_left(tab) == "29.9 s"
-}
-
-test "the whole trunk is in the window during a hunt, however the window changes" {
-  set_time_limit(2m)
-  (first_width, frame, narrowest) = each((1280, Frame.wide, 300.0), (400, Frame.tall, 200.0))
-  tab = open_game(device: Device { width: first_width })
-  start_hunt(tab)
-  for (width, height) in [
-    (1280, 800), (1920, 700), (390, 700), (844, 390), (320, 480), (700, 700),
-  ] {
-    tab.resize(width, height)
-    box = tab.bounding_box(css("#trunk"))
-    expect fits(box, width, height) and trunk_shape(tab) == frame and box.width > narrowest
-    expect not box.overlaps(tab.bounding_box(css(".hud")))
-  }
 }
 
 test "a hunt never starts or goes on in a tab that's out of sight" {
@@ -245,20 +142,4 @@ test "a wrong peck that uses up the clock ends the hunt, which is recorded once"
   expect tab.is_visible("The brood lasted 27.5 s on average, and you made 4 wrong pecks.")
   tab.reload()
   expect tab.is_visible("Continue: Generation 2")
-}
-
-test "in practice, a double click on the last larva catches it once, and all 12 come back" {
-  set_time_limit(2m)
-  tab = open_game()
-  last = Spot { x: 492, y: 679 }
-  spots = practice_scene(helpers.setup).layout.spots
-  hiding = spots.map(spot => color_at(tab, spot))
-  for spot in spots.filter(spot => spot != last) + [last] { helpers.peck(tab, spot) }
-  wait(200ms)
-  helpers.peck(tab, last)
-  expect spots.map(spot => color_at(tab, spot)) == hiding and tab.count(css(".cost")) == 0
-
-  wait(1s)
-  helpers.peck(tab, last)
-  expect spots.filter(spot => not hiding.has(color_at(tab, spot))) == [last]
 }

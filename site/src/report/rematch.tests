@@ -16,19 +16,7 @@ test "the verdict doesn't claim that they got harder when they didn't" {
   expect tab.texts(css("h1")) == [headline]
 }
 
-test "the three hunts show the founders, the last generation and the founders again" {
-  set_time_limit(2m)
-  season = steady_season()
-  tab = open_report(Diary.of(season))
-  for row, generation in [0, 5, 0] {
-    for number in 0..4 {
-      portrait = ".bouts li:nth-child({row + 1}) .brood > :nth-child({number + 1})"
-      expect helpers.portrays(tab, portrait, season.broods[generation][number])
-    }
-  }
-}
-
-test "the headline and the bars use the newest generation, and the rematch that followed it" {
+test "the headline, bars and portraits are of the founders, the newest generation and its rematch" {
   set_time_limit(2m)
   (hunts, newest, headline, evolved, founders) = each(
     (7, 5, "They became 2.6× as hard to find.", "6 1 missed 13.5 s", "rematch 1 missed 5.3 s"),

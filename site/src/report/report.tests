@@ -2,6 +2,7 @@ import test_tabs { BoundingBox, BrowserTab, css, wait }
 import ../helpers { catch_only, fits, open_game, setup, start_hunt }
 import ../rules/hunt { Time }
 import ../rules/season { Record, Season }
+import ../saved { Diary }
 
 with test_tabs
 
@@ -32,6 +33,13 @@ test "a whole season, played by hand, ends with the rematch's verdict" {
   tab.click("Start hunting")
   start_hunt(tab, "Replace it")
   expect tab.texts(css("h1")) == ["Generation 1"]
+}
+
+test "the report fits a phone" {
+  set_time_limit(2m)
+  tab = helpers.open_report(Diary.of(helpers.steady_season()))
+  tab.resize(360, 700)
+  expect not tab.overflows_horizontally(css("html"))
 }
 
 const words = "h1, h2, h3, p:not(.reading), .reading > *, .parents :is(strong, small), .numeral, "

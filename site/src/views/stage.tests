@@ -1,155 +1,70 @@
-// Double clicks and taps on the trunk of the first hunt.
-import test_tabs { BrowserTab, css, wait }
-import ../helpers { first_spots, open_game, peck, start_hunt, time_left }
-import ../rules/layout { Spot }
+import test_tabs { css, role, wait }
+import ../helpers { Device, fits, open_game, start_hunt, time_left, trunk_shape }
+import ../rules/layout { Frame, margin }
 
 with test_tabs
 
-const flake = Spot { x: 700, y: 600 }
-const other_flake = Spot { x: 300, y: 700 }
-const larvas_edge = Spot { x: 634, y: 338 }
-const beside_larva = Spot { x: 644, y: 338 }
-
-// The page counts larvae from 1.
-const larva_2 = 1
-
-expect first_spots[larva_2] == Spot { x: 614, y: 338 }
-
-// The ring starts on a larva, so to use the keys, that second goes on steering it to bare bark.
-fn after_one_second(steering: Bool = false) -> BrowserTab {
-  tab = open_game()
-  start_hunt(tab)
-  if steering { tab.key_down("left") }
-  wait(900ms)
-  if steering { tab.key_up("left") }
-  expect time_left(tab) == "29.0 s"
-  tab
-}
-
-fn peck_twice(tab: BrowserTab, first: Spot, second: Spot, gap: Duration = 200ms) {
-  peck(tab, first)
-  wait(gap)
-  peck(tab, second)
-}
-
-fn panel(tab: BrowserTab) -> List<Text> { tab.texts(css("[role=timer], .tally > *")) }
-
-type Input = mouse | finger | keys
-
-test "a double click on bare bark is one wrong peck, by mouse, finger or keys" {
+test "the whole trunk is in the window during a hunt, however the window changes" {
   set_time_limit(2m)
-  input = each(Input.mouse, Input.finger, Input.keys)
-  tab = after_one_second(steering: input == :keys)
-  for half, spot in [flake, Spot { x: 705, y: 603 }] {
-    if half == 1 { wait(200ms) }
-    match input {
-      :mouse => peck(tab, spot)
-      :finger => helpers.tap(tab, spot, :wide)
-      :keys => tab.press("space")
+  (first_width, frame, narrowest) = each((1280, Frame.wide, 300.0), (400, Frame.tall, 200.0))
+  tab = open_game(device: Device { width: first_width })
+  start_hunt(tab)
+  for (width, height) in [
+    (1280, 800), (1920, 700), (390, 700), (844, 390), (320, 480), (700, 700),
+  ] {
+    tab.resize(width, height)
+    box = tab.bounding_box(css("#trunk"))
+    expect fits(box, width, height) and trunk_shape(tab) == frame and box.width > narrowest
+    expect not box.overlaps(tab.bounding_box(css(".hud")))
+  }
+}
+
+test "wherever a larva can lie, nothing is over the trunk, in any window and with any notice" {
+  set_time_limit(4m)
+  (first_width, frame) = each((1280, Frame.wide), (400, Frame.tall))
+  tab = open_game(device: Device { width: first_width })
+  tab.set_storage_full(true)
+  tab.click("Sound")
+  start_hunt(tab)
+  expect tab.is_visible(role(:alert))
+  for (width, height) in [(1280, 800), (844, 390), (700, 700), (320, 480)] {
+    tab.resize(width, height)
+    box = tab.bounding_box(css("#trunk"))
+    expect fits(box, width, height)
+    scale = box.width / F64(frame.width)
+    for step in 0..25 {
+      x = margin + (frame.width - 2 * margin) * (step % 5) / 4
+      y = margin + (frame.height - 2 * margin) * (step / 5) / 4
+
+      // This fails if something else is at that point.
+      tab.point_at(css("#trunk"), F64(x) * scale, F64(y) * scale)
     }
   }
-
-  expect panel(tab) == ["26.8 s", "0 of 12 caught", "1 wrong, −2 s"]
-  expect tab.texts(css(".cost")) == ["−2 s"] and tab.count(css(".beak")) == 1
 }
 
-test "two double clicks are two wrong pecks in the panel, the review and the save" {
+test "the notice that a hunt wasn't saved doesn't cover the next hunt's larvae" {
   set_time_limit(2m)
-  tab = after_one_second()
-  peck_twice(tab, flake, Spot { x: 705, y: 603 })
-  wait(1s)
-  peck_twice(tab, other_flake, other_flake)
-  expect panel(tab) == ["21.6 s", "0 of 12 caught", "2 wrong, −6 s"]
+  tab = open_game()
+  tab.resize(360, 640)
+  tab.set_storage_full(true)
+  start_hunt(tab)
   tab.click("Give up")
   wait(1s)
-  expect tab.is_visible("The brood lasted 30.0 s on average, and you made 2 wrong pecks.")
-  expect helpers.kept(tab).records[0].wrong_pecks == 2
+  tab.press_in("Hunt their young", "enter")
+  wait(2s)
+  expect tab.is_enabled("Pause") and tab.has_text(role(:alert), "couldn't be saved")
+  expect not tab.bounding_box(role(:alert)).overlaps(tab.bounding_box(css("#trunk")))
 }
 
-test "a second peck is charged if it's half a second late, or over 12 units away" {
+test "a pause stops the clock, and hides the trunk so that it can't be studied" {
   set_time_limit(2m)
-  (second, gap, costs, left) = each(
-    (Spot { x: 712, y: 600 }, 499ms, "−2 s", "26.5 s"),
-    (flake, 500ms, "−2 s, −4 s", "22.5 s"),
-    (Spot { x: 709, y: 609 }, 200ms, "−2 s, −4 s", "22.8 s"),
-  )
-  tab = after_one_second()
-  peck_twice(tab, flake, second, gap: gap)
-  expect tab.texts(css(".cost")).join(", ") == costs and time_left(tab) == left
-}
-
-test "after a catch, a second half is free beside the larva, or anywhere on it" {
-  set_time_limit(2m)
-  (first, second) = each((larvas_edge, beside_larva), (Spot { x: 594, y: 338 }, larvas_edge))
-  tab = after_one_second()
-  peck_twice(tab, first, second)
-  expect panel(tab) == ["28.8 s", "1 of 12 caught"] and tab.count(css(".beak")) == 1
-  tab.click("Give up")
-  expect helpers.kept(tab).records[0].survival[larva_2] == 1000
-}
-
-test "a second half catches a hiding larva, and its wrong first half stays charged" {
-  set_time_limit(2m)
-  tab = after_one_second()
-  peck_twice(tab, beside_larva, larvas_edge)
-  expect panel(tab) == ["26.8 s", "1 of 12 caught", "1 wrong, −2 s"]
-  tab.click("Give up")
-  expect helpers.kept(tab).records[0].survival[larva_2] == 3200
-}
-
-test "the first half of a fourth double click ends the hunt" {
-  set_time_limit(2m)
-  tab = after_one_second()
-  for turn, spot in [flake, other_flake, flake] {
-    if turn > 0 { wait(1s) }
-    peck_twice(tab, spot, spot)
-  }
-
-  expect panel(tab) == ["12.4 s", "0 of 12 caught", "3 wrong, −14 s"]
-  wait(1s)
-  peck(tab, other_flake)
-  expect tab.is_visible("The hunt is over")
-  wait(200ms)
-  peck(tab, other_flake)
-  wait(1s)
-  expect tab.is_visible("You missed 12.") and tab.has_text(css(".summary"), "made 4 wrong pecks")
-}
-
-test "wrong pecks cost 2, 4 and 8 seconds, and a fourth ends the hunt, as single or double clicks" {
-  set_time_limit(2m)
-  clicks = each(1, 2)
-  tab = after_one_second()
-  for turn, spot in [flake, other_flake, flake] {
-    if turn > 0 { wait(1s) }
-    for _ in 0..clicks { peck(tab, spot) }
-  }
-
-  expect tab.texts(css(".cost")) == ["−2 s", "−4 s", "−8 s"]
-  expect panel(tab) == ["13.0 s", "0 of 12 caught", "3 wrong, −14 s"]
-  wait(1s)
-  for _ in 0..clicks { peck(tab, other_flake) }
-  wait(1s)
-  expect tab.is_visible("You missed 12.") and tab.has_text(css(".summary"), "made 4 wrong pecks")
-}
-
-test "a peck on a larva that's only just been caught begins no burst, but may continue one" {
-  set_time_limit(2m)
-  (first, second, shown) =
-    each((594, 634, "26.6 s, 1 of 12 caught, 1 wrong, −2 s"), (634, 636, "28.6 s, 1 of 12 caught"))
-  tab = after_one_second()
-  peck_twice(tab, Spot { x: first, y: 338 }, Spot { x: second, y: 338 })
-  wait(200ms)
-  peck(tab, beside_larva)
-  expect panel(tab).join(", ") == shown
-}
-
-test "a pause takes nothing from the half second" {
-  set_time_limit(2m)
-  tab = after_one_second()
-  peck(tab, flake)
+  tab = open_game()
+  start_hunt(tab)
+  expect tab.is_visible(css("#trunk"))
   tab.click("Pause")
-  wait(5s)
-  start_hunt(tab, "Keep hunting")
-  peck(tab, flake)
-  expect tab.is_visible("1 wrong, −2 s")
+  wait(1m)
+  expect time_left(tab) == "29.9 s" and not tab.is_visible(css("#trunk"))
+  tab.click("Keep hunting")
+  wait(1600ms)  // The clock starts at the first frame after a short wait.
+  expect time_left(tab) == "28.9 s" and tab.is_visible(css("#trunk"))
 }

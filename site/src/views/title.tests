@@ -1,6 +1,7 @@
 import json
 import test_tabs { BrowserTab, css, wait }
-import ../helpers { give_up_on, kept, open_game, shapeless_diary, start_hunt }
+import ../helpers { color_at, give_up_on, kept, open_game, shapeless_diary, start_hunt }
+import ../rules/layout { Spot }
 import ../rules/trunk { Wood }
 import ../saved { Diary }
 
@@ -97,4 +98,13 @@ test "the small print says how far a season can go" {
   tab = open_game()
   expect tab.has_text(css(".rules"), "6 generations of 12 larvae, 30 seconds a hunt.")
   expect tab.has_text(css(".rules"), "Then you can go on to 10 generations, and to 14.")
+}
+
+test "choosing birch paints a pale trunk" {
+  set_time_limit(2m)
+  tab = open_game()
+  row = List.filled_by(20, i => Spot { x: 100 + 35 * i, y: 14 })
+  expect row.sum(spot => color_at(tab, spot).r) < 20 * 120
+  tab.click("Birch")
+  expect row.sum(spot => color_at(tab, spot).r) > 20 * 120
 }
