@@ -1,6 +1,7 @@
 import test_tabs { BrowserTab, css, wait }
 import ./helpers {
-  bare_bark, first_spots, open_game, other_bare_bark, phone, start_hunt, time_left,
+  bare_bark, first_spots, give_up_on, kept, open_game, other_bare_bark, phone, same_hunts,
+  start_hunt, time_left,
 }
 
 with test_tabs
@@ -142,4 +143,23 @@ test "a wrong peck that uses up the clock ends the hunt, which is recorded once"
   expect tab.is_visible("The brood lasted 27.5 s on average, and you made 4 wrong pecks.")
   tab.reload()
   expect tab.is_visible("Continue: Generation 2")
+}
+
+test "after the report of a save with no shape, a new season goes on from its own hunts" {
+  set_time_limit(4m)
+  tab = open_game(diary: same_hunts(7, none))
+  for button in ["See your last family tree", "Hunt on a new tree", "Start hunting"] {
+    tab.click(button)
+    wait(1s)
+  }
+
+  for button in ["Replace it"] + List.filled(5, "Hunt their young") + ["Start the rematch"] {
+    give_up_on(tab, button)
+  }
+
+  tab.click("See the family tree")
+  expect tab.texts(css("h1")) == ["They stayed about as hard to find."]
+  give_up_on(tab, "Breed four more generations")
+  expect kept(tab).frame == :wide
+  expect kept(tab).records.map(record => record.missed_count()) == List.filled(8, 12)
 }

@@ -20,7 +20,7 @@ pub fn open_game(
   device: Device = Device {},
   diary: Diary? = none,
   raw_save: Text? = none,
-  address: Str = "/?tree=7",
+  address: Str = "/?wood=oak&tree=7",
   browser: Str = "tab",
 ) -> BrowserTab {
   tab = open_blank_tab(browser: browser)
@@ -139,7 +139,7 @@ pub fn same_hunts(hunts: Int, frame: Frame?) -> Diary {
   Diary { frame, seed: setup.seed, records: List.filled(hunts, steady_season().records[0]) }
 }
 
-fn lasting(survival: List<Time>) -> Record { Record { survival, wrong_pecks: 0 } }
+pub fn lasting(survival: List<Time>) -> Record { Record { survival, wrong_pecks: 0 } }
 
 // The first hunts of a season of all 17, saved with the wide trunk. Its first six are the steady
 // season's. Generations 6, 10 and 14 average 13.5, 24 and 21 seconds, and their rematches 5.25, 6

@@ -1,5 +1,5 @@
 import test_tabs { css }
-import ../helpers { open_report, steady_season, wide_diary }
+import ../helpers { open_game, open_report, steady_season, wide_diary }
 import ../saved { Diary }
 
 with test_tabs
@@ -42,4 +42,21 @@ test "a longer season lists its hunts as they were played, and counts each larva
   expect tab.texts(css("tbody tr"))[5..] == later[..hunts - 5]
   counts = tab.texts(css(".refuges .muted")).filter_map(text => text.cut(' ').0.to_int())
   expect counts.sum() == larvae
+}
+
+test "pressing Lasted sorts the hunts by their times as numbers, and again reverses them" {
+  set_time_limit(2m)
+  records = [9, 12, 2, 20, 10, 25, 5].map(time => helpers.lasting(List.filled(12, 1000 * time)))
+  tab = open_game(diary: Diary { frame: :wide, seed: 7, records })
+  tab.click("See your last family tree")
+  expect tab.texts(css("h1")) == ["They became 5.0× as hard to find."]
+
+  shortest_first: List<Text> = [
+    "Generation 3", "Rematch", "Generation 1", "Generation 5", "Generation 2", "Generation 4",
+    "Generation 6",
+  ]
+  for names in [shortest_first, shortest_first.reversed()] {
+    tab.click(css("th button", showing: "Lasted"))
+    expect tab.texts(css("tbody tr > :first-child")) == names
+  }
 }

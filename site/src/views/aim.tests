@@ -53,3 +53,23 @@ test "the ring stops at the edge, and a key that's let go during a pause doesn't
   expect not tab.is_visible("Paused") and ring_at(tab, "cy") == 390
   expect tab.is_focused(css("#trunk"))
 }
+
+test "Enter shows the ring and then pecks, an arrow with Ctrl leaves it, and a click puts it away" {
+  set_time_limit(2m)
+  tab = open_game()
+  start_hunt(tab)
+  tab.press("enter")
+  expect (ring_at(tab, "cx"), ring_at(tab, "cy")) == (440, 390)
+  expect tab.texts(css(".tally")) == ["0 of 12 caught"]
+
+  for key in ["ctrl", "right"] { tab.key_down(key) }
+  wait(500ms)
+  for key in ["right", "ctrl"] { tab.key_up(key) }
+  expect (ring_at(tab, "cx"), ring_at(tab, "cy")) == (440, 390)
+  tab.press("enter")
+  expect tab.texts(css(".tally")) == ["1 of 12 caught"]
+
+  wait(1s)
+  helpers.peck(tab, Spot { x: 614, y: 338 })
+  expect tab.texts(css(".tally")) == ["2 of 12 caught"] and tab.count(css(".ring")) == 0
+}

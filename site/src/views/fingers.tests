@@ -33,6 +33,19 @@ test "a finger pecks where it came down, even if it slips, and two taps that ove
   expect tab.is_visible("3 of 12 caught") and tab.is_visible("1 wrong, −2 s")
 }
 
+test "a touch that the browser cancels doesn't peck, and the next tap does" {
+  set_time_limit(2m)
+  tab = open_game(device: phone(width: 390, height: 760))
+  start_hunt(tab)
+  larva = Spot { x: 439, y: 360 }
+  touch(tab, larva, :tall, 1)
+  tab.cancel_touch()
+  expect tab.texts(css(".tally > *")) == ["0 of 12 caught"]
+  wait(600ms)
+  helpers.tap(tab, larva, :tall)
+  expect tab.texts(css(".tally > *")) == ["1 of 12 caught"]
+}
+
 test "taps catch larvae while a thumb that has slid rests beside the trunk" {
   set_time_limit(2m)
   (x, y) = each((150.0, 70.0), (30.0, 750.0))
