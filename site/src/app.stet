@@ -6,6 +6,7 @@ import ./report/report { Report }
 import ./rules/hunt { Hunt }
 import ./saved
 import ./sound
+import ./viewport
 import ./views/cover { ZoomNotice }
 import ./views/double_press
 import ./views/hud { Hud }
@@ -82,6 +83,6 @@ view Field() {
       }
     </section>
     <Stage/>
-    if game.phase == :paused and game.is_zoomed { <ZoomNotice/> }
+    if game.phase == :paused and viewport.is_zoomed { <ZoomNotice/> }
   </div>
 }

@@ -1,16 +1,16 @@
 // The state of the game, and all that can change it.
-import browser
-import router
 import widgets/dialog
+import ./link
 import ./rules/burst { double_click_time }
 import ./rules/hunt { Hunt, Outcome, time_limit }
-import ./rules/layout { Frame, Spot }
+import ./rules/layout { Spot }
 import ./rules/practice { Practice }
 import ./rules/rounds { Round }
 import ./rules/season { Record, Scene, Season, Setup }
 import ./rules/trunk { Wood }
 import ./saved { Diary }
 import ./sound
+import ./viewport
 import ./wording
 
 pub data Peck { key number: Int, point: Spot, outcome: Outcome }
@@ -30,9 +30,6 @@ var practice = Practice(@scene.layout)
 // The last few pecks, whose marks may still be fading.
 pub var pecks: List<Peck> = []
 const most_pecks_shown = 6
-
-// Whether a pinch has pushed part of the page off the screen.
-pub var is_zoomed = false
 
 // Whether the browser has wiped the trunk's picture, as it does when it resets its graphics.
 pub var is_blank = false
@@ -59,20 +56,15 @@ tested claim if @phase is :over | :review {
     and @season.records[@round] == Record.of(@hunt)
 }
 
-// A link can name a tree, so that two people can breed from the same founders.
 fn first_setup() -> Setup {
-  wood = Wood.from_name(router.query("wood") else "") else :oak
-  Setup { wood, frame: frame_for_window(), seed: linked_seed() else fresh_seed() }
+  Setup {
+    wood: link.wood() else :oak,
+    frame: viewport.best_frame(),
+    seed: link.seed() else fresh_seed(),
+  }
 }
-
-fn linked_seed() -> u32? { u32.of(try router.query("tree")?.to_int()) }
 
 fn fresh_seed() -> u32 { u32(Random.below(1_000_000)) }
-
-fn frame_for_window() -> Frame {
-  (width, height) = Window.size()
-  if width < height { :tall } else { :wide }
-}
 
 // Practice is on another tree, so that it gives nothing away.
 fn practice_scene(setup: Setup) -> Scene { Season(Setup { ..setup, seed: ~setup.seed }).scene(0) }
@@ -98,7 +90,7 @@ pub action begin() {
 
   // The window may have been turned since the page opened, so the frame is chosen again.
   @season =
-    Season(Setup { ..@season.setup, frame: frame_for_window(), outing: saved.next_outing() })
+    Season(Setup { ..@season.setup, frame: viewport.best_frame(), outing: saved.next_outing() })
   go_on()
 }
 
@@ -114,7 +106,7 @@ fn agrees_to_replace(kept: Diary) -> Bool {
 }
 
 pub fn continue_saved() {
-  @season = saved.take_up().season(frame_for_window(), saved.next_outing())
+  @season = saved.take_up().season(viewport.best_frame(), saved.next_outing())
   go_on()
 }
 
@@ -123,7 +115,7 @@ var shapeless: Diary? = none
 
 pub fn see_saved_report() {
   kept = saved.take_up()
-  @season = kept.season(frame_for_window(), saved.next_outing())
+  @season = kept.season(viewport.best_frame(), saved.next_outing())
   @shapeless = if kept.frame is none { kept } else { none }
   @phase = :report
 }
@@ -134,7 +126,7 @@ pub fn hunt_on() {
 
   // The window may have been turned since the report opened.
   if @shapeless.take() is some(kept) {
-    @season = kept.season(frame_for_window(), @season.setup.outing)
+    @season = kept.season(viewport.best_frame(), @season.setup.outing)
   }
 
   if @season.next_round() is none { @season.breed_on() }
@@ -152,7 +144,7 @@ pub fn go_on() {
 }
 
 pub fn start_over() {
-  @season = Season(Setup { ..@season.setup, frame: frame_for_window(), seed: fresh_seed() })
+  @season = Season(Setup { ..@season.setup, frame: viewport.best_frame(), seed: fresh_seed() })
   @shapeless = none
   show(practice_scene(@season.setup))
   @phase = :title
@@ -166,7 +158,9 @@ task fly {
   show(@season.scene(@round))
   _ = await Window.next_frame()
   await sleep(750ms)
-  @phase = if is_in_full_view() { :hunting } else { :paused }
+
+  // A hunt only runs while every larva can be seen.
+  @phase = if viewport.is_in_full_view() { :hunting } else { :paused }
 }
 
 // If the device stalls, no more than this is charged for it.
@@ -242,25 +236,5 @@ pub action resume() {
   skip if running
 
   await sleep(Duration.from_ms(double_click_time))
-  if @phase == :paused and is_in_full_view() { @phase = :hunting }
-}
-
-// A hunt only runs while every larva can be seen.
-fn is_in_full_view() -> Bool { Window.is_visible() and not @is_zoomed }
-
-task pause_when_hidden {
-  loop {
-    await Window.wait_for(["visibilitychange"])
-    if not Window.is_visible() { pause() }
-  }
-}
-
-task pause_when_zoomed {
-  on_screen = window.visual_viewport else return
-  loop {
-    // One of these widths is rounded, and the other isn't.
-    @is_zoomed = on_screen.width + 2.0 < F64(document.document_element.client_width)
-    if @is_zoomed { pause() }
-    _ = await on_screen.next_resize()
-  }
+  if @phase == :paused and viewport.is_in_full_view() { @phase = :hunting }
 }

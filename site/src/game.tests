@@ -1,7 +1,7 @@
 import test_tabs { BrowserTab, css, wait }
 import ./helpers {
-  bare_bark, first_spots, give_up_on, kept, open_game, other_bare_bark, phone, same_hunts,
-  start_hunt, time_left,
+  bare_bark, first_spots, give_up_on, kept, open_game, other_bare_bark, same_hunts, start_hunt,
+  time_left,
 }
 
 with test_tabs
@@ -42,91 +42,6 @@ fn charge_for(tab: BrowserTab, time: Duration) -> F64 {
 
 fn seconds_left(tab: BrowserTab) -> F64 {
   time_left(tab).strip_suffix(" s")?.to_float() else panic("the clock shows no time")
-}
-
-test "going to another tab pauses the hunt" {
-  set_time_limit(2m)
-  tab = open_game()
-  start_hunt(tab)
-  tab.hide()
-  wait(1m)
-  tab.show()
-  expect tab.is_visible("Paused") and time_left(tab) == "29.9 s"
-}
-
-test "a hunt never starts or goes on in a tab that's out of sight" {
-  set_time_limit(2m)
-  tab = open_game()
-  tab.click("Start hunting")
-  wait(500ms)
-  expect not tab.is_visible(css("#trunk"))
-  tab.hide()
-  wait(1m)
-  tab.show()
-  wait(1s)
-  expect tab.is_visible("Paused") and time_left(tab) == "30.0 s"
-
-  // The tab is left again during the short wait before the clock would start.
-  tab.click("Keep hunting")
-  tab.hide()
-  wait(1m)
-  tab.show()
-  wait(1s)
-  expect tab.is_visible("Paused") and time_left(tab) == "30.0 s"
-}
-
-// In a test, a pinch's zoom lasts only while the fingers are down.
-fn zoom_in(tab: BrowserTab) {
-  tab.finger_down(css(".panel"), 40.0, 25.0)
-  tab.finger_down(css(".panel"), 140.0, 25.0, finger: 2)
-  tab.finger_move(css(".panel"), 340.0, 25.0, finger: 2)
-}
-
-test "after zooming in on the missed larvae, the next hunt waits with its clock stopped" {
-  set_time_limit(2m)
-  tab = open_game(device: phone())
-  start_hunt(tab)
-  tab.click("Give up")
-  wait(1s)
-  zoom_in(tab)
-  tab.press_in("Hunt their young", "enter")
-  wait(3s)
-  expect time_left(tab) == "30.0 s" and tab.is_visible("Paused")
-}
-
-type Stop = title | flying | hunting | paused | resuming
-
-fn go_to(tab: BrowserTab, stop: Stop) {
-  if stop == :flying { tab.click("Start hunting") }
-  if stop is :title | :flying { return }
-  start_hunt(tab)
-  if stop != :hunting { tab.press("p") }
-  if stop == :resuming { tab.press("p") }
-}
-
-test "whenever the page is zoomed in, the clock waits until the whole trunk is back on screen" {
-  set_time_limit(4m)
-  stop = each(Stop.title, Stop.flying, Stop.hunting, Stop.paused, Stop.resuming)
-  tab = open_game(device: phone())
-  go_to(tab, stop)
-  zoom_in(tab)
-  if stop == :title { tab.press_in("Start hunting", "enter") }
-  left = time_left(tab)
-  for _ in 0..2 {
-    wait(2s)
-    expect time_left(tab) == left and not tab.is_visible(css("#trunk"))
-    expect tab.has_text(css(".field"), "Zoom out")
-    tab.press("p")
-  }
-
-  wait(1s)
-  tab.finger_up()
-  tab.finger_up(finger: 2)
-  wait(1s)
-  expect time_left(tab) == left and not tab.has_text(css(".field"), "Zoom out")
-  start_hunt(tab, "Keep hunting")
-  wait(1s)
-  expect time_left(tab) != left and tab.texts(css(".tally")) == ["0 of 12 caught"]
 }
 
 test "a wrong peck that uses up the clock ends the hunt, which is recorded once" {

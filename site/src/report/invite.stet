@@ -1,28 +1,23 @@
 // A link that gives a friend the same founders, to see what other eyes make of them.
-import browser
 import widgets/toasts
+import ../link
 import ../rules/season { Setup }
 
 pub view Invite(setup: Setup) {
-  var link = link_to(setup)
+  var address = link.to(setup)
 
   <div class="invite">
     <p class="muted">"Send a friend the same founders, and see what their blind spots breed."</p>
     <div>
-      <input readonly aria-label="Link to this tree" value={@link}/>
-      <button on.click={await copy_link(@link)}>"Copy link"</button>
+      <input readonly aria-label="Link to this tree" value={@address}/>
+      <button on.click={await copy_link(@address)}>"Copy link"</button>
     </div>
   </div>
   <toasts.ToastList/>
 }
 
-fn link_to(setup: Setup) -> Text {
-  page = "{window.location.origin}{window.location.pathname}"
-  "{page}?wood={setup.wood.name}&tree={setup.seed}"
-}
-
-fn copy_link(link: Text) {
-  if await Clipboard.write(link) {
+fn copy_link(address: Text) {
+  if await Clipboard.write(address) {
     toasts.show("The link is copied.", kind: :success)
   } else {
     toasts.show(

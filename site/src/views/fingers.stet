@@ -4,6 +4,7 @@ import browser
 import ../game
 import ../paint/pen { Point }
 import ../rules/layout { Spot }
+import ../viewport
 import ./aim
 
 // A finger that stays within this many pixels counts as still.
@@ -77,7 +78,7 @@ fn spread(touches: [Touch]) -> F64 {
 // The browser would take a thumb that slides away from a tap for a pinch, and it can't be stopped
 // once it has begun to follow any slide. So in a hunt, it's given only the slides that it needs.
 fn keep_from_browser(event: TouchEvent) {
-  if game.phase is not (:flying | :hunting) or game.is_zoomed or not event.cancelable { return }
+  if game.phase is not (:flying | :hunting) or viewport.is_zoomed or not event.cancelable { return }
   is_tap = @fingers.any((_, finger) => finger.has_thumb) and not event.touches.any(has_slid)
   is_pinch = spread(event.touches) > @first_spread + slack and not is_tap
   is_scroll = event.touches.size == 1 and panel_scrolls()
