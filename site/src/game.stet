@@ -2,7 +2,7 @@
 import widgets/dialog
 import ./link
 import ./rules/burst { double_click_time }
-import ./rules/hunt { Hunt, Outcome, time_limit }
+import ./rules/hunt { Hunt, Outcome, Time, time_limit }
 import ./rules/layout { Spot }
 import ./rules/practice { Practice }
 import ./rules/rounds { Round }
@@ -22,10 +22,16 @@ pub var phase = Phase.title
 pub var round: Round = 0
 pub var season = Season(first_setup())
 pub var scene = practice_scene(@season.setup)
-pub var hunt = Hunt(@scene.layout)
 
-// On the first screen, `hunt` is this one's.
-var practice = Practice(@scene.layout)
+// What's played on the scene's trunk. It's practice until a season's first hunt replaces it.
+type Play = practice(Practice) | hunt(Hunt)
+
+var play = Play.practice(Practice(@scene.layout))
+
+pub live hunt = match @play {
+  :practice(practice) => practice.hunt
+  :hunt(hunt) => hunt
+}
 
 // The last few pecks, whose marks may still be fading.
 pub var pecks: List<Peck> = []
@@ -39,9 +45,11 @@ pub fn set_blank(is_blank: Bool) { @is_blank = is_blank }
 // The rules are proved of a hunt, a scene and a season. These say that the page holds three that
 // belong together, so that the times it records are those of the larvae that it showed.
 tested claim @hunt.layout == @scene.layout
+tested claim if @phase == :title { @play is :practice(_) }
 
 tested claim if @phase is :hunting | :paused | :over | :review {
-  @scene.brood == @season.broods[rounds.generation_in(@round)]
+  @play is :hunt(_)
+    and @scene.brood == @season.broods[rounds.generation_in(@round)]
     and @scene.trunk.wood == @season.setup.wood
     and @scene.trunk.frame == @season.setup.frame
 }
@@ -71,13 +79,17 @@ fn practice_scene(setup: Setup) -> Scene { Season(Setup { ..setup, seed: ~setup.
 
 pub fn choose_wood(wood: Wood) {
   @season = Season(Setup { ..@season.setup, wood })
-  show(practice_scene(@season.setup))
+  show_practice()
 }
 
-fn show(take next: Scene) {
-  @hunt = Hunt(next.layout)
-  @practice = Practice(next.layout)
-  @scene = next
+fn show_practice() {
+  next = practice_scene(@season.setup)
+  show(next, :practice(Practice(next.layout)))
+}
+
+fn show(take scene: Scene, take play: Play) {
+  @scene = scene
+  @play = play
   @pecks = []
 }
 
@@ -146,7 +158,7 @@ pub fn go_on() {
 pub fn start_over() {
   @season = Season(Setup { ..@season.setup, frame: viewport.best_frame(), seed: fresh_seed() })
   @shapeless = none
-  show(practice_scene(@season.setup))
+  show_practice()
   @phase = :title
 }
 
@@ -155,7 +167,8 @@ task fly {
   run while @phase == :flying
 
   await sleep(250ms)
-  show(@season.scene(@round))
+  next = @season.scene(@round)
+  show(next, :hunt(Hunt(next.layout)))
   _ = await Window.next_frame()
   await sleep(750ms)
 
@@ -172,26 +185,32 @@ task keep_time {
   var last_frame = (await Window.next_frame()).round()
   loop {
     now = (await Window.next_frame()).round()
-    @hunt.wait((now - last_frame).to_int_clamped(0, longest_frame))
+    pass_time((now - last_frame).to_int_clamped(0, longest_frame))
     last_frame = now
-    finish_if_over()
   }
+}
+
+fn pass_time(time: Time) {
+  if edit @play is :hunt(hunt) { hunt.wait(time) }
+  finish_if_over()
 }
 
 var last_practice_peck = Clock.monotonic()
 
 // Nothing counts frames on the first screen, so a peck there catches up on the time since the last.
-fn peck_in_practice(point: Spot) -> Outcome {
-  now = Clock.monotonic()
-  outcome = @practice.peck((now - @last_practice_peck).ms(), point)
+fn time_since_practice_peck() -> Size {
+  (last, now) = (@last_practice_peck, Clock.monotonic())
   @last_practice_peck = now
-  @hunt = @practice.hunt
-  outcome
+  (now - last).ms()
 }
 
 pub fn peck(point: Spot) {
   if @phase is not (:title | :hunting) or @is_blank { return }
-  outcome = if @phase == :title { peck_in_practice(point) } else { @hunt.peck(point) }
+  outcome = match edit @play {
+    :practice(practice) => practice.peck(time_since_practice_peck(), point)
+    :hunt(hunt) => hunt.peck(point)
+  }
+
   match outcome {
     :caught(_) => sound.chirp(@hunt.caught_count())
     :wrong(_) => sound.knock()
@@ -205,9 +224,7 @@ pub fn peck(point: Spot) {
 
 // The larvae that are left count as missed.
 pub fn give_up() {
-  if @phase != :hunting { return }
-  @hunt.wait(time_limit)
-  finish_if_over()
+  if @phase == :hunting { pass_time(time_limit) }
 }
 
 fn finish_if_over() {
