@@ -61,7 +61,7 @@ task show_top {
 
 view Page() {
   <main id="top" class="dark" on.keydown={run_shortcut(event)} on.mount={double_press.guard()}>
-    if game.phase == :report {
+    if game.phase is :report(_) {
       <Report season={game.season.at_latest_rematch()}/>
     } else {
       <Field/>

@@ -15,8 +15,9 @@ import ./wording
 
 pub data Peck { key number: Int, point: Spot, outcome: Outcome }
 
-// A round goes from flying to hunting, which can be paused, and then to over and to review.
-pub type Phase = title | flying | hunting | paused | over | review | report
+// A round goes from flying to hunting, which can be paused, and then to over and to review. A
+// report holds the diary that it's about, since only that can tell if the season has a shape yet.
+pub type Phase = title | flying | hunting | paused | over | review | report(Diary)
 
 pub var phase = Phase.title
 pub var round: Round = 0
@@ -103,7 +104,7 @@ pub action begin() {
   // The window may have been turned since the page opened, so the frame is chosen again.
   @season =
     Season(Setup { ..@season.setup, frame: viewport.best_frame(), outing: saved.next_outing() })
-  go_on()
+  fly_or_report()
 }
 
 fn agrees_to_replace(kept: Diary) -> Bool {
@@ -119,45 +120,43 @@ fn agrees_to_replace(kept: Diary) -> Bool {
 
 pub fn continue_saved() {
   @season = saved.take_up().season(viewport.best_frame(), saved.next_outing())
-  go_on()
+  fly_or_report()
 }
-
-// The season of the report that's showing, if it was saved without a shape.
-var shapeless: Diary? = none
 
 pub fn see_saved_report() {
   kept = saved.take_up()
   @season = kept.season(viewport.best_frame(), saved.next_outing())
-  @shapeless = if kept.frame is none { kept } else { none }
-  @phase = :report
+  @phase = :report(kept)
 }
 
-// Goes from a report to the next hunt. After a rematch, that's of a generation that's bred now.
-pub fn hunt_on() {
-  if @phase != :report { return }
+pub fn leave_review() {
+  if @phase == :review { fly_or_report() }
+}
 
-  // The window may have been turned since the report opened.
-  if @shapeless.take() is some(kept) {
-    @season = kept.season(viewport.best_frame(), @season.setup.outing)
+// This leads to the next hunt. After a rematch, that's of a generation that's bred now.
+pub fn leave_report() {
+  :report(diary) = @phase else return
+
+  // A season with no shape takes the window's, which may have been turned since the report opened.
+  if diary.frame is none {
+    @season = diary.season(viewport.best_frame(), @season.setup.outing)
   }
 
   if @season.next_round() is none { @season.breed_on() }
-  go_on()
+  fly_or_report()
 }
 
-pub fn go_on() {
-  if @phase is not (:title | :review | :report) { return }
+fn fly_or_report() {
   if @season.next_round() is some(next) {
     @round = next
     @phase = :flying
   } else {
-    @phase = :report
+    @phase = :report(Diary.of(@season))
   }
 }
 
 pub fn start_over() {
   @season = Season(Setup { ..@season.setup, frame: viewport.best_frame(), seed: fresh_seed() })
-  @shapeless = none
   show_practice()
   @phase = :title
 }

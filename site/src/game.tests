@@ -1,7 +1,7 @@
 import test_tabs { BrowserTab, css, wait }
 import ./helpers {
-  bare_bark, first_spots, give_up_on, kept, open_game, other_bare_bark, same_hunts, start_hunt,
-  time_left,
+  Device, bare_bark, first_spots, fits, give_up_on, kept, open_game, open_report, other_bare_bark,
+  phone, same_hunts, setup, start_hunt, time_left, trunk_shape, wide_diary,
 }
 
 with test_tabs
@@ -58,6 +58,63 @@ test "a wrong peck that uses up the clock ends the hunt, which is recorded once"
   expect tab.is_visible("The brood lasted 27.5 s on average, and you made 4 wrong pecks.")
   tab.reload()
   expect tab.is_visible("Continue: Generation 2")
+}
+
+test "a season that began on the wide trunk has its rematch on it, even on an upright phone" {
+  set_time_limit(4m)
+  tab = open_game(device: phone(width: 760, height: 390))
+  for button in ["Start hunting"] + List.filled(5, "Hunt their young") { give_up_on(tab, button) }
+
+  tab.resize(390, 760)
+  tab.reload()
+  start_hunt(tab, "Continue: Rematch")
+  expect trunk_shape(tab) == :wide and fits(tab.bounding_box(css("#trunk")), 390, 760)
+
+  var expected = Season(Setup { ..setup, outing: 1 })
+  for record in kept(tab).records { expected.add(record) }
+  for spot in expected.scene(6).layout.spots { helpers.tap(tab, spot, :wide) }
+  expect tab.texts(css(".tally")) == ["12 of 12 caught"]
+
+  // The first two of these are at the same place, so with no wait they'd be a double click.
+  for button in ["See the family tree", "Hunt on a new tree", "Start hunting"] {
+    wait(1s)
+    tab.click(button)
+  }
+
+  start_hunt(tab, "Replace it")
+  expect trunk_shape(tab) == :tall
+}
+
+test "a season that was saved without a shape takes the window's, and then keeps it" {
+  set_time_limit(2m)
+  times: List<Time> = [1, 2, 3, 4, 5, 6, 7, 8, 9, 10, 11, 30_000]
+  record = `{"survival":[1,2,3,4,5,6,7,8,9,10,11,30000],"wrong_pecks":1}`
+  save = `{"wood":"oak","seed":7,"records":[` + "{record},{record},{record}]}"
+  tab = open_game(device: Device { width: 390, height: 760 }, raw_save: save, address: "/")
+  start_hunt(tab, "Continue: Generation 4")
+
+  var expected = Season(Setup { ..setup, frame: :tall })
+  for _ in 0..3 { expected.add(Record { survival: times, wrong_pecks: 1 }) }
+  for spot in expected.scene(3).layout.spots { helpers.peck(tab, spot, frame: :tall) }
+  expect tab.texts(css(".tally")) == ["12 of 12 caught"]
+  expect kept(tab).records.size == 4 and kept(tab).records[..3] == expected.records
+  wait(1s)
+  for larva in 0..12 {
+    expect helpers.portrays(tab, ".parents li:nth-child({larva + 1})", expected.broods[3][larva])
+  }
+
+  tab.resize(1280, 800)
+  tab.reload()
+  start_hunt(tab, "Continue: Generation 5")
+  expect trunk_shape(tab) == :tall
+}
+
+test "a season that was saved without a shape takes the one that the window has as it goes on" {
+  set_time_limit(2m)
+  tab = open_report(Diary { ..wide_diary(7), frame: none })
+  tab.resize(390, 760)
+  give_up_on(tab, "Breed four more generations")
+  expect trunk_shape(tab) == :tall and kept(tab).frame == :tall and kept(tab).records.size == 8
 }
 
 test "after the report of a save with no shape, a new season goes on from its own hunts" {

@@ -1,10 +1,7 @@
 import json
 import random
 import test_tabs { BrowserTab, TestColor, css, role, wait }
-import ./helpers {
-  Device, catch_only, first_spots, fits, give_up_on, kept, open_game, phone, setup, start_hunt,
-  trunk_shape,
-}
+import ./helpers { catch_only, first_spots, give_up_on, kept, open_game, setup, start_hunt }
 import ./rules/hunt { Time }
 import ./rules/layout { Spot }
 import ./wording
@@ -86,55 +83,6 @@ test "a damaged diary is ignored" {
   expect tab.texts(css(".panel > button")) == ["Start hunting", "Continue: Generation 2"]
   tab.store(:local, "season", "\{\"wood\":\"oak\",\"seed\":7,\"records\":[{records}]}")
   expect tab.texts(css(".panel > button")) == ["Start hunting"]
-}
-
-test "a season that began on the wide trunk has its rematch on it, even on an upright phone" {
-  set_time_limit(4m)
-  tab = open_game(device: phone(width: 760, height: 390))
-  for button in ["Start hunting"] + List.filled(5, "Hunt their young") { give_up_on(tab, button) }
-
-  tab.resize(390, 760)
-  tab.reload()
-  start_hunt(tab, "Continue: Rematch")
-  expect trunk_shape(tab) == :wide and fits(tab.bounding_box(css("#trunk")), 390, 760)
-
-  var season = Season(Setup { ..setup, outing: 1 })
-  for record in kept(tab).records { season.add(record) }
-  for spot in season.scene(6).layout.spots { helpers.tap(tab, spot, :wide) }
-  expect tab.texts(css(".tally")) == ["12 of 12 caught"]
-
-  // The first two of these are at the same place, so with no wait they'd be a double click.
-  for button in ["See the family tree", "Hunt on a new tree", "Start hunting"] {
-    wait(1s)
-    tab.click(button)
-  }
-
-  start_hunt(tab, "Replace it")
-  expect trunk_shape(tab) == :tall
-}
-
-test "a season that was saved without a shape takes the window's, and then keeps it" {
-  set_time_limit(2m)
-  times: List<Time> = [1, 2, 3, 4, 5, 6, 7, 8, 9, 10, 11, 30_000]
-  record = `{"survival":[1,2,3,4,5,6,7,8,9,10,11,30000],"wrong_pecks":1}`
-  save = `{"wood":"oak","seed":7,"records":[` + "{record},{record},{record}]}"
-  tab = open_game(device: Device { width: 390, height: 760 }, raw_save: save, address: "/")
-  start_hunt(tab, "Continue: Generation 4")
-
-  var season = Season(Setup { ..setup, frame: :tall })
-  for _ in 0..3 { season.add(Record { survival: times, wrong_pecks: 1 }) }
-  for spot in season.scene(3).layout.spots { helpers.peck(tab, spot, frame: :tall) }
-  expect tab.texts(css(".tally")) == ["12 of 12 caught"]
-  expect kept(tab).records.size == 4 and kept(tab).records[..3] == season.records
-  wait(1s)
-  for larva in 0..12 {
-    expect helpers.portrays(tab, ".parents li:nth-child({larva + 1})", season.broods[3][larva])
-  }
-
-  tab.resize(1280, 800)
-  tab.reload()
-  start_hunt(tab, "Continue: Generation 5")
-  expect trunk_shape(tab) == :tall
 }
 
 fn warning(tab: BrowserTab) -> List<Text> { tab.texts(css(".unsaved p")) }

@@ -9,7 +9,9 @@ pub view Onward() {
 
   <div class="onward">
     if @season.next_round() is some(round) {
-      <button class="primary large" on.click={game.hunt_on()}>{wording.continue_to(round)}</button>
+      <button class="primary large" on.click={game.leave_report()}>
+        {wording.continue_to(round)}
+      </button>
     } else if @season.leg.next() is none {
       <p>"Fourteen generations is the most that a season can have."</p>
     } else {
@@ -19,7 +21,9 @@ pub view Onward() {
         record={@season.record_of(@newest)}
         wood={@season.setup.wood}
       />
-      <button class="primary large" on.click={game.hunt_on()}>"Breed four more generations"</button>
+      <button class="primary large" on.click={game.leave_report()}>
+        "Breed four more generations"
+      </button>
     }
   </div>
 }

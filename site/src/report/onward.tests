@@ -146,11 +146,3 @@ test "when two tabs go on at once, both keep the season's shape, and the first t
   second.click("Save this one instead")
   expect kept(first).records.size == 8 and kept(first).records[7].wrong_pecks == 0
 }
-
-test "a season that was saved without a shape takes the one that the window has as it goes on" {
-  set_time_limit(2m)
-  tab = open_report(Diary { ..wide_diary(7), frame: none })
-  tab.resize(390, 760)
-  give_up_on(tab, offer)
-  expect trunk_shape(tab) == :tall and kept(tab).frame == :tall and kept(tab).records.size == 8
-}

@@ -36,7 +36,7 @@ pub view Review() {
       "Hunt the first generation again, and find out."
     </p>
   }
-  <button class="primary large" on.click={game.go_on()}>
+  <button class="primary large" on.click={game.leave_review()}>
     if game.round == @leg.rematch {
       "See the family tree"
     } else if game.round + 1 == @leg.rematch {
