@@ -213,7 +213,7 @@ pub fn peck(point: Spot) {
   match outcome {
     :caught(_) => sound.chirp(@hunt.caught_count())
     :wrong(_) => sound.knock()
-    :ignored => return
+    :free => return
   }
 
   @pecks.push(Peck { number: (@pecks.last()?.number else 0) + 1, point, outcome })

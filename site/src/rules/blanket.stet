@@ -1,4 +1,5 @@
-// The proof that blanket clicking never beats careful looking. None of this runs in the page.
+// The proof that a peck that catches nothing never gains you time. It doesn't show that careful
+// looking beats blind pecking, which blanket.tests only tests. None of this runs in the page.
 import ./hunt { Hunt, Time }
 import ./layout { Spot, brood_size }
 
@@ -18,7 +19,7 @@ fn Rivals.after(self, move: Move) -> Rivals {
   match hasty.peck(move.point) {
     :caught(_) => _ = careful.peck(move.point)
     :wrong(_) => careful.wait(move.second_look)
-    :ignored => {}
+    :free => {}
   }
 
   Rivals { hasty, careful }

@@ -103,7 +103,7 @@ test "blind pecking loses to a slow look, even when it knows where the whole bro
   }
 }
 
-// The likeliest peck that would be forgiven as part of a double click, if any has a chance.
+// The likeliest peck that would be free as part of a burst, if any has a chance.
 fn best_free_peck(hunt: Hunt, likely: [Spot]) -> Spot? {
   last = try hunt.burst.points.last()
   nearby = likely.filter(spot => distance(spot, last) <= 36.0)

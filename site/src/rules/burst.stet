@@ -1,4 +1,5 @@
-// Tells a double click, or the bounces of a thumb, from separate pecks. Times are in milliseconds.
+// A burst is some quick pecks that land close together, such as a double click or the bounces of a
+// thumb. This tells one from separate pecks. Times are in milliseconds.
 import ./layout { Spot, reach }
 
 pub const double_click_time = 500
@@ -49,8 +50,9 @@ pub fn Burst.after_peck(take self, point: Spot) -> Burst {
   Burst { points: @points + [point], time_left: double_click_time }
 }
 
-// If an ignored peck could begin a burst, the next could search new ground for nothing.
-pub fn Burst.after_ignored_peck(take self, point: Spot) -> Burst {
+// Unlike `after_peck`, this begins no burst. If a free peck could begin one, the next could search
+// new ground for nothing.
+pub fn Burst.continued_or_ended_by(take self, point: Spot) -> Burst {
   if @is_continued_by(point) { @after_peck(point) } else { Burst() }
 }
 

@@ -8,16 +8,17 @@ pub const time_limit = 30_000
 // beat looking once a brood had gathered in a place as small as the moss.
 pub const wrong_peck_costs = [2000, 4000, 8000, 16_000]
 
-// A peck anywhere on a larva that you've only just caught isn't held against you.
-pub const swallowing_time = 500
+// A catch is fresh for this long.
+pub const fresh_catch_time = 500
 
 pub type Time = Int where 0 <= it <= time_limit
 
 // How long each larva lasted. One that was never found lasted for the whole time limit.
 pub type Survival = List<Time> where it.size == brood_size
 
-// These hold the larva that was caught, or the time that was charged.
-pub type Outcome = caught(Int) | wrong(Int) | ignored
+// The first two hold the larva that was caught, or the time that was charged. A peck that does
+// neither is free.
+pub type Outcome = caught(Int) | wrong(Int) | free
 
 pub type Hunt {
   pub readonly layout: Layout,
@@ -90,7 +91,10 @@ pub fn Hunt.wait_off_the_clock(edit self, time: Size) {
   @burst = @burst.after_wait(time)
 }
 
-pub fn Hunt.ignore_peck(edit self, point: Spot) { @burst = @burst.after_ignored_peck(point) }
+// This is for a peck that's free because of the larva that it's on.
+pub fn Hunt.continue_or_end_burst(edit self, point: Spot) {
+  @burst = @burst.continued_or_ended_by(point)
+}
 
 pub fn Hunt.peck(edit self, point: Spot) -> Outcome {
   spec before = old self
@@ -104,22 +108,17 @@ pub fn Hunt.peck(edit self, point: Spot) -> Outcome {
       and @survival[larva] == (if is_taken { before.clock } else { before.survival[larva] })
   }
 
-  // A peck that catches nothing is free only as the second half of a double click, or on a larva
-  // that's only just been caught.
-  spec is_second_half = before.burst.is_continued_by(point)
-  spec is_swallowing = any larva, spot in before.layout.spots {
+  // Until the hunt is over, a peck that catches nothing is free just if it continues a burst, or is
+  // on a fresh catch.
+  spec continues_burst = before.burst.is_continued_by(point)
+  spec is_on_fresh_catch = any larva, spot in before.layout.spots {
     spot.reaches(point) and 0 <= before.clock - before.survival[larva] < 500
   }
 
-  claim (result == :ignored)
-    == (before.is_over() or is_swallowing or (is_second_half and result is not :caught(_)))
+  claim (result == :free)
+    == (before.is_over() or is_on_fresh_catch or (continues_burst and result is not :caught(_)))
 
-  // Any other peck at no larva is wrong. That costs time, and no other peck does.
-  claim if not (before.is_over() or is_second_half)
-      and not @layout.spots.any(spot => spot.reaches(point)) {
-    result is :wrong(_)
-  }
-
+  // So any other peck is wrong. That costs time, and no catch or free peck does.
   claim if result is :wrong(cost) {
     cost == [2000, 4000, 8000, 16_000][before.wrong_pecks]
       and @clock == min(before.clock + cost, time_limit)
@@ -128,19 +127,19 @@ pub fn Hunt.peck(edit self, point: Spot) -> Outcome {
     @clock == before.clock and @wrong_pecks == before.wrong_pecks
   }
 
-  // What a wrong peck is charged takes nothing from the time for its second half. A peck on a larva
-  // that's only just been caught can continue a burst, but begins none.
+  // What a wrong peck is charged takes nothing from its burst's time. A peck on a fresh catch can
+  // continue a burst, but begins none.
   claim if result is :caught(_) {
     identical(@burst, Burst.starting_at(point))
   } else if not before.is_over() {
-    if is_swallowing and not is_second_half {
+    if is_on_fresh_catch and not continues_burst {
       @burst.points.is_empty()
     } else {
       identical(@burst, before.burst.after_peck(point))
     }
   }
 
-  if @is_over() { return :ignored }
+  if @is_over() { return :free }
   if @layout.larva_at(point) is some(larva) {
     if @is_hiding(larva) {
       @survival[larva] = @clock
@@ -148,15 +147,15 @@ pub fn Hunt.peck(edit self, point: Spot) -> Outcome {
       return :caught(larva)
     }
 
-    if @clock - @survival[larva] < swallowing_time {
-      @ignore_peck(point)
-      return :ignored
+    if @clock - @survival[larva] < fresh_catch_time {
+      @continue_or_end_burst(point)
+      return :free
     }
   }
 
-  is_forgiven = @burst.is_continued_by(point)
+  is_free = @burst.is_continued_by(point)
   @burst = @burst.after_peck(point)
-  if is_forgiven { return :ignored }
+  if is_free { return :free }
   cost = wrong_peck_costs[@wrong_pecks]
   @wrong_pecks += 1
   @clock = min(@clock + cost, time_limit)

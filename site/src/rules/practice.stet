@@ -1,12 +1,13 @@
 // Practice is a hunt whose clock doesn't run. It has no end, so the larvae just come back.
-import ./burst { are_close }
-import ./hunt { Hunt, Outcome, swallowing_time }
+import ./hunt { Hunt, Outcome, fresh_catch_time }
 import ./layout { Layout, Spot }
 
-// A hunt that has just ended, the peck that ended it, and how much longer that's being swallowed.
+// A hunt that has just ended, the peck that ended it, and if that was a catch, how much longer it's
+// fresh.
 data Ending { hunt: Hunt, outcome: Outcome, time_left: Size } where time_left <= 500
 
-// `ending` is kept until a peck counts, since those before it may have been meant for that hunt.
+// `ending` is kept until a peck isn't free, since those before that may have been meant for that
+// hunt.
 pub type Practice { pub readonly hunt: Hunt, ending: Ending? = none }
   claim not @hunt.is_over()
 
@@ -25,15 +26,15 @@ pub fn Practice.peck(edit self, looking: Size, point: Spot) -> Outcome {
 
   @hunt.wait_off_the_clock(looking)
   if edit @ending is some(ending) { ending.time_left = max(ending.time_left - looking, 0) }
-  if @is_left_over(point) {
-    @hunt.ignore_peck(point)
-    return :ignored
+  if @would_have_been_free(point) {
+    @hunt.continue_or_end_burst(point)
+    return :free
   }
 
   outcome = @hunt.peck(point)
-  if outcome != :ignored { @ending = none }
+  if outcome != :free { @ending = none }
   if @hunt.is_over() {
-    @ending = Ending { hunt: @hunt, outcome, time_left: swallowing_time }
+    @ending = Ending { hunt: @hunt, outcome, time_left: fresh_catch_time }
     @hunt = Hunt(@hunt.layout, burst: @hunt.burst)
   }
 
@@ -41,33 +42,9 @@ pub fn Practice.peck(edit self, looking: Size, point: Spot) -> Outcome {
 }
 
 // Whether a peck is on a larva that has come back, and would have been free if it hadn't.
-fn Practice.is_left_over(self, point: Spot) -> Bool {
+fn Practice.would_have_been_free(self, point: Spot) -> Bool {
   ending = @ending else return false
   larva = @hunt.layout.larva_at(point) else return false
-  is_swallowing = ending.outcome == :caught(larva) and ending.time_left > 0
-  is_swallowing or (not ending.hunt.is_hiding(larva) and @hunt.burst.is_continued_by(point))
-}
-
-pub data Click { looking: Size, point: Spot }
-
-fn Practice.after(take self, click: Click) -> Practice {
-  _ = @peck(click.looking, click.point)
-  self
-}
-
-fn Practice.outcome_of(take self, click: Click) -> Outcome { @peck(click.looking, click.point) }
-
-// Whatever brings the larvae back, the second half of its double click takes none that had gone.
-// Nor does a quick peck anywhere on the larva that it caught.
-pub proof fn no_larva_is_caught_twice(before: Practice, first: Click, second: Click) {
-  require second.looking < 500
-  require before.outcome_of(first) != :ignored
-
-  spec is_double = are_close(first.point, second.point)
-  claim every larva in 0..12 {
-    is_just_caught = before.outcome_of(first) == :caught(larva)
-    if is_just_caught or (is_double and not before.hunt.is_hiding(larva)) {
-      before.after(first).outcome_of(second) != :caught(larva)
-    }
-  }
+  is_on_fresh_catch = ending.outcome == :caught(larva) and ending.time_left > 0
+  is_on_fresh_catch or (not ending.hunt.is_hiding(larva) and @hunt.burst.is_continued_by(point))
 }

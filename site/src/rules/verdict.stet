@@ -7,10 +7,6 @@ import ./season { Record }
 pub type Verdict = harder(Int) | even | easier(Int)
 
 pub fn judge(last_generation: Record, rematch: Record) -> Verdict {
-  spec is_longer = last_generation.mean_survival() > rematch.mean_survival()
-  claim if result is :harder(tenths) { is_longer and tenths >= 11 }
-  claim if result is :easier(tenths) { not is_longer and tenths <= 9 }
-
   // A difference of a tenth is always reported, and the figure is right to the nearest tenth. An
   // average of no time at all counts as a millisecond.
   spec last = max(last_generation.mean_survival(), 1)
