@@ -10,6 +10,7 @@ import ./rules/season { Record, Scene, Season, Setup }
 import ./rules/trunk { Wood }
 import ./saved { Diary }
 import ./sound
+import ./trunk_picture
 import ./viewport
 import ./wording
 
@@ -37,11 +38,6 @@ pub live hunt = match @play {
 // The last few pecks, whose marks may still be fading.
 pub var pecks: List<Peck> = []
 const most_pecks_shown = 6
-
-// Whether the browser has wiped the trunk's picture, as it does when it resets its graphics.
-pub var is_blank = false
-
-pub fn set_blank(is_blank: Bool) { @is_blank = is_blank }
 
 // The rules are proved of a hunt, a scene and a season. These say that the page holds three that
 // belong together, so that the times it records are those of the larvae that it showed.
@@ -179,7 +175,7 @@ task fly {
 const longest_frame = 250
 
 task keep_time {
-  run while @phase == :hunting and not @is_blank
+  run while @phase == :hunting and not trunk_picture.is_blank
 
   var last_frame = (await Window.next_frame()).round()
   loop {
@@ -204,7 +200,7 @@ fn time_since_practice_peck() -> Size {
 }
 
 pub fn peck(point: Spot) {
-  if @phase is not (:title | :hunting) or @is_blank { return }
+  if @phase is not (:title | :hunting) or trunk_picture.is_blank { return }
   outcome = match edit @play {
     :practice(practice) => practice.peck(time_since_practice_peck(), point)
     :hunt(hunt) => hunt.peck(point)

@@ -1,4 +1,5 @@
-// A stretch of trunk with no larvae on it. It's painted once, and then copied for each frame.
+// A stretch of trunk with no larvae on it. It's slow to paint, so it's kept and copied whenever the
+// larvae change. It's painted again only after the browser resets its graphics.
 import browser
 import math { tau }
 import random { Rng }

@@ -5,6 +5,7 @@ import ../game
 import ../rules/layout { brood_size }
 import ../rules/rounds
 import ../sound
+import ../trunk_picture
 import ../wording
 
 pub view Cover() {
@@ -27,7 +28,7 @@ pub view Cover() {
         <button class="primary large" autofocus on.click={game.resume()}>"Keep hunting"</button>
         <sound.Switch/>
       }
-      :hunting => if game.is_blank { <p>"The clock waits until the trunk is redrawn."</p> }
+      :hunting => if trunk_picture.is_blank { <p>"The clock waits until the trunk is redrawn."</p> }
       :over => <h2 class="banner">
         if game.hunt.caught_count() == brood_size { "Picked clean!" } else { "The hunt is over" }
       </h2>

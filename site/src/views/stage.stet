@@ -2,7 +2,7 @@
 import browser
 import ../game
 import ../paint/backdrop { sharpness }
-import ../paint/picture
+import ../trunk_picture
 import ./aim
 import ./cover { Cover }
 import ./fingers
@@ -34,7 +34,7 @@ pub view Stage() {
         on.pointerdown={press(event)}
         on.mount={
           fingers.listen_to(element)
-          await keep_painted(element)
+          await trunk_picture.keep_painted(element)
         }
       ></canvas>
       if game.phase is :over | :review { <Spotlights/> } else { <aim.Ring/> }
@@ -42,42 +42,6 @@ pub view Stage() {
     </div>
     <Cover/>
   </div>
-}
-
-// The browser can take away what's on a canvas, even one that's out of sight. One that it has lost
-// can't be painted until it's restored.
-var is_lost = false
-var is_wiped = false
-
-fn keep_painted(canvas: HTMLCanvasElement) {
-  pen = canvas.get_context("2d") else return
-  @is_lost = false
-  canvas.on_contextlost(_ => note_wipe(is_lost: true))
-  canvas.on_contextrestored(_ => note_wipe(is_lost: false))
-  loop {
-    await until not @is_lost
-    @is_wiped = false
-    bare_trunk = backdrop.paint(game.scene.trunk)
-    bare_trunk.on_contextlost(_ => note_wipe(is_lost: @is_lost))
-    while not @is_wiped {
-      painted = game.hunt.survival
-      picture.draw(pen, game.scene, bare_trunk, painted)
-      if game.is_blank { await end_blank() }
-      await until game.hunt.survival != painted or @is_wiped
-    }
-  }
-}
-
-fn note_wipe(is_lost: Bool) {
-  @is_lost = is_lost
-  @is_wiped = true
-  game.set_blank(true)
-}
-
-// What has been painted takes a frame or two to reach the screen.
-fn end_blank() {
-  for _ in 0..2 { _ = await Window.next_frame() }
-  game.set_blank(@is_wiped)
 }
 
 fn press(event: PointerEvent) {

@@ -1,5 +1,5 @@
 import test_tabs { css, wait }
-import ../helpers { open_game, start_hunt, time_left }
+import ./helpers { open_game, start_hunt, time_left }
 
 with test_tabs
 
