@@ -38,6 +38,12 @@ pub fn Frame.nearest_spot(self, x: F64, y: F64) -> Spot {
   Spot { x: x.round().to_int_clamped(0, @width), y: y.round().to_int_clamped(0, @height) }
 }
 
+// The spot under a pixel of the picture, when that's shown `shown_width` pixels across.
+pub fn Frame.spot_at_pixel(self, x: F64, y: F64, shown_width: F64) -> Spot {
+  scale = F64(@width) / shown_width
+  @nearest_spot(x * scale, y * scale)
+}
+
 fn are_apart(a: Spot, b: Spot) -> Bool {
   (a.x - b.x).abs() > 2 * reach or (a.y - b.y).abs() > 2 * reach
 }

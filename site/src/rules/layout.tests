@@ -20,3 +20,9 @@ test "a larva is found anywhere within its reach" {
   expect layout.larva_at(Spot { x: 305, y: 136 }) is none
   expect layout.larva_at(Spot { x: 300, y: 156 }) is none
 }
+
+test "a pixel gives the spot under it at any size, or the nearest one in the picture" {
+  expect Frame.wide.spot_at_pixel(100.0, 50.3, 440.0) == Spot { x: 200, y: 101 }
+  expect Frame.tall.spot_at_pixel(100.0, 50.3, 1120.0) == Spot { x: 50, y: 25 }
+  expect Frame.tall.spot_at_pixel(-3.0, 2000.0, 560.0) == Spot { x: 0, y: 860 }
+}

@@ -3,6 +3,7 @@
 import browser
 import ../paint/pen { Point }
 import ../rules/burst { double_click_time }
+import ./fingers
 
 // This is in pixels.
 const double_press_distance = 20.0
@@ -61,8 +62,7 @@ fn note_down(event: browser.PointerEvent) {
 }
 
 fn note_touch(event: TouchEvent) {
-  points = event.changed_touches.map(touch => Point { x: touch.screen_x, y: touch.screen_y })
-  drop_if(points.any(follows_first), event)
+  drop_if(event.changed_touches.any(touch => follows_first(fingers.on_screen(touch))), event)
 }
 
 fn note_click(event: browser.PointerEvent) {

@@ -40,7 +40,7 @@ pub fn listen_to(trunk: HTMLCanvasElement) {
   window.on_touchmove(event => keep_from_browser(event), passive: false)
 }
 
-fn on_screen(touch: Touch) -> Point { Point { x: touch.screen_x, y: touch.screen_y } }
+pub fn on_screen(touch: Touch) -> Point { Point { x: touch.screen_x, y: touch.screen_y } }
 
 fn zoom() -> F64 { window.visual_viewport?.scale else 1.0 }
 
@@ -48,11 +48,10 @@ fn put_down(event: TouchEvent, trunk: HTMLCanvasElement) {
   if @is_pen_down { return }
   aim.put_away()
   (box, frame) = (trunk.get_bounding_client_rect(), game.scene.trunk.frame)
-  scale = F64(frame.width) / box.width
   has_thumb = event.touches.size > event.target_touches.size
   for touch in event.target_touches {
     if event.changed_touches.any(it => it.identifier == touch.identifier) {
-      spot = frame.nearest_spot((touch.client_x - box.x) * scale, (touch.client_y - box.y) * scale)
+      spot = frame.spot_at_pixel(touch.client_x - box.x, touch.client_y - box.y, box.width)
       @fingers[touch.identifier] = Finger { spot, from: on_screen(touch), zoom: zoom(), has_thumb }
     } else if edit @fingers.get(touch.identifier) is some(finger) {
       finger.from = on_screen(touch)

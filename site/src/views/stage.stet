@@ -7,6 +7,7 @@ import ./aim
 import ./cover { Cover }
 import ./fingers
 import ./marks { Marks }
+import ./mouse
 import ./spotlights { Spotlights }
 
 pub view Stage() {
@@ -31,7 +32,7 @@ pub view Stage() {
         on.keydown={aim.press(event)}
         on.keyup={aim.release(event)}
         on.blur={aim.release_all()}
-        on.pointerdown={press(event)}
+        on.pointerdown={mouse.press(event)}
         on.mount={
           fingers.listen_to(element)
           await trunk_picture.keep_painted(element)
@@ -42,12 +43,4 @@ pub view Stage() {
     </div>
     <Cover/>
   </div>
-}
-
-fn press(event: PointerEvent) {
-  if event.button != 0 or event.touch { return }
-  frame = game.scene.trunk.frame
-  scale = F64(frame.width) / event.width
-  aim.put_away()
-  game.peck(frame.nearest_spot(event.x * scale, event.y * scale))
 }
