@@ -2,6 +2,7 @@ import notices { Notices }
 import widgets/dialog
 import widgets/shortcuts
 import ./game
+import ./outings
 import ./report/report { Report }
 import ./rules/hunt { Hunt }
 import ./saved
@@ -16,7 +17,7 @@ import ./views/title { Title }
 
 // Nothing goes around `saved.keep`, which looks at what a save would replace, except to put back a
 // save that a crash took.
-claim never uses Storage.set except [saved.keep, saved.undo_crash, saved.next_outing, sound.Switch]
+claim never uses Storage.set except [saved.keep, saved.undo_crash, outings.next, sound.Switch]
 
 // A new season gets to replace one that has hunts only if the player said so, of that very season.
 claim before saved.allow_replacing(seen) {

@@ -1,14 +1,16 @@
 // The state of the game, and all that can change it.
 import widgets/dialog
 import ./link
+import ./outings
 import ./rules/burst { double_click_time }
+import ./rules/diary { Diary }
 import ./rules/hunt { Hunt, Outcome, Time, time_limit }
 import ./rules/layout { Spot }
 import ./rules/practice { Practice }
 import ./rules/rounds { Round }
 import ./rules/season { Record, Scene, Season, Setup }
 import ./rules/trunk { Wood }
-import ./saved { Diary }
+import ./saved
 import ./sound
 import ./trunk_picture
 import ./viewport
@@ -98,8 +100,7 @@ pub action begin() {
   saved.allow_replacing(kept)
 
   // The window may have been turned since the page opened, so the frame is chosen again.
-  @season =
-    Season(Setup { ..@season.setup, frame: viewport.best_frame(), outing: saved.next_outing() })
+  @season = Season(Setup { ..@season.setup, frame: viewport.best_frame(), outing: outings.next() })
   fly_or_report()
 }
 
@@ -115,13 +116,13 @@ fn agrees_to_replace(kept: Diary) -> Bool {
 }
 
 pub fn continue_saved() {
-  @season = saved.take_up().season(viewport.best_frame(), saved.next_outing())
+  @season = saved.take_up().season(viewport.best_frame(), outings.next())
   fly_or_report()
 }
 
 pub fn see_saved_report() {
   kept = saved.take_up()
-  @season = kept.season(viewport.best_frame(), saved.next_outing())
+  @season = kept.season(viewport.best_frame(), outings.next())
   @phase = :report(kept)
 }
 

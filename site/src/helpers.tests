@@ -2,10 +2,10 @@
 import json
 import test_tabs { BoundingBox, BrowserTab, TestColor, becomes_true, css, open_blank_tab, wait }
 import ./paint/colors
+import ./rules/diary { Diary }
 import ./rules/hunt { Time }
 import ./rules/layout { Frame, Spot }
 import ./rules/season { Larva, Record, Season, Setup }
-import ./saved { Diary }
 
 pub const setup = Setup { wood: :oak, frame: :wide, seed: 7 }
 

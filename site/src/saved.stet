@@ -1,20 +1,8 @@
-// What the browser keeps of one season. The larvae aren't kept, since they follow from this.
+// The one season that the browser keeps.
 import json { Json }
 import storage
-import ./rules/layout { Frame }
-import ./rules/rounds { Round, last_round }
-import ./rules/season { Record, Season, Setup }
-import ./rules/trunk { Wood }
-
-// `frame` is none in a season that was saved before shapes were.
-pub data Diary {
-  wood: Wood = :oak,
-  frame: Frame? = none,
-  seed: u32 = 0,
-  records: List<Record> = [],
-} where records.size <= last_round + 1
-
-pub Diary is Json
+import ./rules/diary { Diary }
+import ./rules/season { Season }
 
 // A slot whose save has failed goes on giving the unsaved value, and stops hearing of other tabs.
 // So what's really saved is read through a slot that never writes.
@@ -85,50 +73,4 @@ pub fn keep_instead_of(take seen: Diary, season: Season) {
 
   // If the save failed, the offer stays, since the last review has no later hunt to try again.
   if @writer.has_failed { @is_shut_out = true }
-}
-
-// All of a browser's tabs share this count, so that no reload, tab or link repeats a hunt.
-live outings = storage.slot("outings", u32(0), shows_notice: false)
-live outings_backup = storage.slot("outings-backup", u32(0), area: :unsent, shows_notice: false)
-
-pub fn next_outing() -> u32 {
-  backed_up = @outings_backup.value
-  outing = @outings.change(count => {
-    unused = max(count, backed_up)
-    count = unused +% 1
-    unused
-  })
-
-  @outings_backup.set(outing +% 1)
-  outing
-}
-
-pub fn Diary.of(season: Season) -> Diary {
-  Setup { wood, frame, seed, .. } = season.setup
-  Diary { wood, frame, seed, records: season.records }
-}
-
-// The round that's to be hunted next, or none if the last hunt was a rematch.
-pub fn Diary.next_round(self) -> Round? {
-  if rounds.is_finished(@records.size) { none } else { Round(@records.size) }
-}
-
-pub fn Diary.season(self, window: Frame, outing: u32) -> Season {
-  claim result.setup == Setup { wood: @wood, frame: @frame else window, seed: @seed, outing }
-  claim result.records == @records
-
-  setup = Setup { wood: @wood, frame: @frame else window, seed: @seed, outing }
-  var season = Season(setup)
-  for record in @records {
-    if season.next_round() is none { season.breed_on() }
-    season.add(record)
-  }
-
-  season
-}
-
-// Whatever the window, a season comes back with all of its setup and hunts, on a new outing.
-pub proof fn a_season_comes_back_as_it_was(season: Season, window: Frame, outing: u32) {
-  claim Diary.of(season).season(window, outing).setup == Setup { ..season.setup, outing }
-  claim Diary.of(season).season(window, outing).records == season.records
 }

@@ -1,10 +1,9 @@
 import json
 import random
-import test_tabs { BrowserTab, TestColor, css, role, wait }
+import test_tabs { BrowserTab, css, role, wait }
 import ./helpers { catch_only, first_spots, give_up_on, kept, open_game, setup, start_hunt }
 import ./rules/hunt { Time }
-import ./rules/layout { Spot }
-import ./wording
+import ./rules/season { Record, Setup }
 
 with test_tabs
 
@@ -22,55 +21,6 @@ test "after a reload, the season goes on with the young of the same parents" {
   season.add(Record { survival, wrong_pecks: 0 })
   for spot in season.scene(1).layout.spots[..4] { helpers.peck(tab, spot) }
   expect tab.texts(css(".tally")) == ["4 of 12 caught"]
-}
-
-test "a reload doesn't give back the larvae that were found, in the same places" {
-  set_time_limit(2m)
-  tab = open_game()
-  start_hunt(tab)
-  for spot in first_spots[..4] { helpers.peck(tab, spot) }
-  helpers.peck(tab, helpers.bare_bark)
-  expect tab.texts(css(".tally strong")) == ["4 of 12 caught"]
-
-  tab.reload()
-  start_hunt(tab)
-  for spot in first_spots[..4] { helpers.peck(tab, spot) }
-  expect tab.texts(css(".tally strong")) == ["0 of 12 caught"]
-}
-
-// Starts a hunt, and adds its bark to those that have been seen. No larva reaches the top edge.
-fn expect_new_stretch(tab: BrowserTab, button: Str, edit seen: List<List<TestColor>>) {
-  start_hunt(tab, button)
-  bark = List.filled_by(4, i => helpers.color_at(tab, Spot { x: 200 + 150 * i, y: 14 }))
-  expect not seen.has(bark)
-  seen.push(bark)
-}
-
-test "however a hunt is reached, it's on a stretch of trunk that this browser hasn't shown" {
-  set_time_limit(4m)
-  (hunted, button) = each(
-    (0, "Start hunting"),
-    (3, "Continue: Generation 4"),
-    (6, "Continue: Rematch"),
-    (11, "Continue: Second rematch"),
-  )
-  tab = open_game(
-    diary: if hunted < 7 { helpers.shapeless_diary(hunted) } else { helpers.wide_diary(hunted) }
-  )
-
-  // The hunt is begun, begun again after a reload, and begun in a second tab.
-  var seen = List<List<TestColor>>()
-  expect_new_stretch(tab, button, edit seen)
-  tab.reload()
-  expect_new_stretch(tab, button, edit seen)
-  other = open_game()
-  expect_new_stretch(other, button, edit seen)
-
-  // Then it's finished, and the same link is played from the start.
-  other.click("Give up")
-  other.reload()
-  other.click("Start hunting")
-  expect_new_stretch(other, "Replace it", edit seen)
 }
 
 test "a damaged diary is ignored" {
@@ -232,30 +182,6 @@ test "after a save has failed, a tab still sees what another saves, and can stil
   }
 
   expect summary(kept(tab)) == "oak 7, missed 12 12" and warning(tab).is_empty()
-}
-
-test "a diary of any shape, or of none, reads back as it was written" {
-  frame = each(none, some(Frame.wide), some(Frame.tall))
-  written = Diary { ..helpers.shapeless_diary(7), frame }
-  expect json.decode<Diary>(json.encode(written)) == written
-}
-
-test "a season of any length is named by its next hunt, or as finished after a rematch" {
-  names = List.filled_by(11, i => wording.season_name(helpers.wide_diary(i + 7)))
-  expect names == [
-    "a finished oak season",
-    "an oak season (next: Generation 8)",
-    "an oak season (next: Generation 9)",
-    "an oak season (next: Generation 10)",
-    "an oak season (next: Second rematch)",
-    "a finished oak season",
-    "an oak season (next: Generation 12)",
-    "an oak season (next: Generation 13)",
-    "an oak season (next: Generation 14)",
-    "an oak season (next: Third rematch)",
-    "a finished oak season",
-  ]
-  expect json.decode<Diary>(json.encode(helpers.wide_diary(17))) == helpers.wide_diary(17)
 }
 
 test "the backup replaces a save that a crash has undone, but none that was made after it" {

@@ -1,8 +1,8 @@
 // How numbers, rounds, seasons and colors are put into words.
+import ./rules/diary { Diary }
 import ./rules/disguise { Disguise, Level }
 import ./rules/hunt { Time, time_limit }
 import ./rules/rounds { Leg, Round }
-import ./saved { Diary }
 
 pub fn tenths(count: Int) -> Text { "{count / 10}.{count % 10}" }
 

@@ -1,9 +1,9 @@
 import test_tabs { BrowserTab, TestColor, css }
 import ../helpers
+import ../rules/diary { Diary }
 import ../rules/disguise { Disguise, Level }
 import ../rules/hunt { Time }
 import ../rules/season { Record, Season }
-import ../saved { Diary }
 
 fn larva_with(size: Level, raggedness: Level, quirk: Int) -> Larva {
   Larva {

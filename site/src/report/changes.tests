@@ -1,7 +1,7 @@
 import test_tabs { css }
 import ../helpers { open_report, steady_season, wide_season }
+import ../rules/diary { Diary }
 import ../rules/disguise { Disguise }
-import ../saved { Diary }
 
 with test_tabs
 

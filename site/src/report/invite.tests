@@ -1,6 +1,6 @@
 import test_tabs { css }
 import ../helpers { first_spots, open_game, open_report, start_hunt, steady_season }
-import ../saved { Diary }
+import ../rules/diary { Diary }
 
 with test_tabs
 

@@ -1,6 +1,6 @@
 import test_tabs { css }
 import ../helpers { open_game, open_report, steady_season, wide_diary }
-import ../saved { Diary }
+import ../rules/diary { Diary }
 
 with test_tabs
 

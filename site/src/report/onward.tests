@@ -3,10 +3,10 @@ import ../helpers {
   Device, catch_only, fits, give_up_on, kept, open_game, open_report, start_hunt, trunk_shape,
   wide_diary, wide_season,
 }
+import ../rules/diary { Diary }
 import ../rules/hunt { Time }
 import ../rules/layout { Spot }
 import ../rules/season { Record }
-import ../saved { Diary }
 
 with test_tabs
 

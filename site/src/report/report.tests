@@ -1,8 +1,8 @@
 import test_tabs { BoundingBox, BrowserTab, css, wait }
 import ../helpers { catch_only, fits, open_game, setup, start_hunt }
+import ../rules/diary { Diary }
 import ../rules/hunt { Time }
 import ../rules/season { Record, Season }
-import ../saved { Diary }
 
 with test_tabs
 

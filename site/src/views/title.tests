@@ -1,9 +1,9 @@
 import json
 import test_tabs { BrowserTab, css, wait }
 import ../helpers { color_at, give_up_on, kept, open_game, shapeless_diary, start_hunt }
+import ../rules/diary { Diary }
 import ../rules/layout { Spot }
 import ../rules/trunk { Wood }
-import ../saved { Diary }
 
 with test_tabs
 
