@@ -6,6 +6,7 @@ import ./outings
 import ./report/report { Report }
 import ./rules/hunt { Hunt }
 import ./saved
+import ./shelf
 import ./sound
 import ./viewport
 import ./views/cover { ZoomNotice }
@@ -15,9 +16,14 @@ import ./views/review { Review }
 import ./views/stage { Stage }
 import ./views/title { Title }
 
-// Nothing goes around `saved.keep`, which looks at what a save would replace, except to put back a
-// save that a crash took.
-claim never uses Storage.set except [saved.keep, saved.undo_crash, outings.next, sound.Switch]
+// Nothing goes around `saved.try_to_keep`, which looks at what a save would replace, except to put
+// back a save that a crash took.
+claim never uses Storage.set except [
+  saved.try_to_keep,
+  shelf.undo_crash,
+  outings.next,
+  sound.Switch,
+]
 
 // A new season gets to replace one that has hunts only if the player said so, of that very season.
 claim before saved.allow_replacing(seen) {

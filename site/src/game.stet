@@ -11,6 +11,7 @@ import ./rules/rounds { Round }
 import ./rules/season { Record, Scene, Season, Setup }
 import ./rules/trunk { Wood }
 import ./saved
+import ./shelf
 import ./sound
 import ./trunk_picture
 import ./viewport
@@ -95,7 +96,7 @@ fn show(take scene: Scene, take play: Play) {
 pub action begin() {
   skip if running
 
-  kept = saved.newest()
+  kept = shelf.newest()
   if not kept.records.is_empty() and not await agrees_to_replace(kept) { return }
   saved.allow_replacing(kept)
 

@@ -6,7 +6,7 @@ import ../rules/layout { brood_size }
 import ../rules/rounds { Leg, most_generations }
 import ../rules/season { Larva }
 import ../rules/trunk { Wood }
-import ../saved
+import ../shelf
 import ../sound
 import ../wording
 import ./portrait { Portrait }
@@ -49,10 +49,10 @@ pub view Title() {
     <sound.Switch/>
   </div>
   <button class="primary large" on.click={game.begin()}>"Start hunting"</button>
-  if not saved.diary.records.is_empty() and saved.diary.next_round() is some(round) {
+  if not shelf.diary.records.is_empty() and shelf.diary.next_round() is some(round) {
     <button on.click={game.continue_saved()}>{wording.continue_to(round)}</button>
   }
-  if saved.diary.records.size > Leg.first.rematch {
+  if shelf.diary.records.size > Leg.first.rematch {
     <button on.click={game.see_saved_report()}>"See your last family tree"</button>
   }
   <p class="muted rules">
