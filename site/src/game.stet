@@ -29,13 +29,16 @@ pub var season = Season(first_setup())
 pub var scene = practice_scene(@season.setup)
 
 // What's played on the scene's trunk. It's practice until a season's first hunt replaces it.
-type Play = practice(Practice) | hunt(Hunt)
+pub type Play = practice(Practice) | season(Hunt)
 
-var play = Play.practice(Practice(@scene.layout))
+pub var play = Play.practice(Practice(@scene.layout))
 
-pub live hunt = match @play {
-  :practice(practice) => practice.hunt
-  :hunt(hunt) => hunt
+// This lends the hunt. A live value would copy and compare it in every frame.
+pub fn Play.hunt(self) -> read Hunt {
+  match self {
+    :practice(practice) => practice.hunt
+    :season(hunt) => hunt
+  }
 }
 
 // The last few pecks, whose marks may still be fading.
@@ -44,24 +47,24 @@ const most_pecks_shown = 6
 
 // The rules are proved of a hunt, a scene and a season. These say that the page holds three that
 // belong together, so that the times it records are those of the larvae that it showed.
-tested claim @hunt.layout == @scene.layout
+tested claim @play.hunt().layout == @scene.layout
 tested claim if @phase == :title { @play is :practice(_) }
 
 tested claim if @phase is :hunting | :paused | :over | :review {
-  @play is :hunt(_)
+  @play is :season(_)
     and @scene.brood == @season.broods[rounds.generation_in(@round)]
     and @scene.trunk.wood == @season.setup.wood
     and @scene.trunk.frame == @season.setup.frame
 }
 
 tested claim if @phase is :hunting | :paused {
-  @season.next_round() == @round and not @hunt.is_over()
+  @season.next_round() == @round and not @play.hunt().is_over()
 }
 
 tested claim if @phase is :over | :review {
-  @hunt.is_over()
+  @play.hunt().is_over()
     and @season.records.size == @round + 1
-    and @season.records[@round] == Record.of(@hunt)
+    and @season.records[@round] == Record.of(@play.hunt())
 }
 
 fn first_setup() -> Setup {
@@ -165,7 +168,7 @@ task fly {
 
   await sleep(250ms)
   next = @season.scene(@round)
-  show(next, :hunt(Hunt(next.layout)))
+  show(next, :season(Hunt(next.layout)))
   _ = await Window.next_frame()
   await sleep(750ms)
 
@@ -188,7 +191,7 @@ task keep_time {
 }
 
 fn pass_time(time: Time) {
-  if edit @play is :hunt(hunt) { hunt.wait(time) }
+  if edit @play is :season(hunt) { hunt.wait(time) }
   finish_if_over()
 }
 
@@ -205,11 +208,11 @@ pub fn peck(point: Spot) {
   if @phase is not (:title | :hunting) or trunk_picture.is_blank { return }
   outcome = match edit @play {
     :practice(practice) => practice.peck(time_since_practice_peck(), point)
-    :hunt(hunt) => hunt.peck(point)
+    :season(hunt) => hunt.peck(point)
   }
 
   match outcome {
-    :caught(_) => sound.chirp(@hunt.caught_count())
+    :caught(_) => sound.chirp(@play.hunt().caught_count())
     :wrong(_) => sound.knock()
     :free => return
   }
@@ -225,8 +228,8 @@ pub fn give_up() {
 }
 
 fn finish_if_over() {
-  if @phase != :hunting or not @hunt.is_over() { return }
-  @season.add(Record.of(@hunt))
+  if @phase != :hunting or not @play.hunt().is_over() { return }
+  @season.add(Record.of(@play.hunt()))
   saved.keep(@season)
   sound.call()
   @phase = :over

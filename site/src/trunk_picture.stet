@@ -30,10 +30,10 @@ pub fn keep_painted(canvas: HTMLCanvasElement) {
     bare_trunk = backdrop.paint(game.scene.trunk)
     bare_trunk.on_contextlost(_ => if @state != :lost { @state = :wiped })
     while @state is :repainting | :showing {
-      painted = game.hunt.survival
+      painted = game.play.hunt().survival
       picture.draw(pen, game.scene, bare_trunk, painted)
       if @state == :repainting { await finish_repainting() }
-      await until game.hunt.survival != painted or @state is :lost | :wiped
+      await until game.play.hunt().survival != painted or @state is :lost | :wiped
     }
   }
 }

@@ -30,7 +30,11 @@ pub view Cover() {
       }
       :hunting => if trunk_picture.is_blank { <p>"The clock waits until the trunk is redrawn."</p> }
       :over => <h2 class="banner">
-        if game.hunt.caught_count() == brood_size { "Picked clean!" } else { "The hunt is over" }
+        if game.play.hunt().caught_count() == brood_size {
+          "Picked clean!"
+        } else {
+          "The hunt is over"
+        }
       </h2>
       else => {}
     }

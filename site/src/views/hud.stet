@@ -11,7 +11,7 @@ const last_moments = 5000
 
 pub view Hud() {
   // In flight, the game may still hold the hunt before.
-  live hunt = if game.phase == :flying { Hunt(game.scene.layout) } else { game.hunt }
+  live hunt = if game.phase == :flying { Hunt(game.scene.layout) } else { game.play.hunt() }
   live left = time_limit - @hunt.clock
   live catch_order = @hunt.catch_order()
 

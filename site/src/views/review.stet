@@ -7,7 +7,7 @@ import ./parents { Parents }
 import ./progress { Progress }
 
 pub view Review() {
-  live record = Record.of(game.hunt)
+  live record = Record.of(game.play.hunt())
   live missed = @record.missed_count()
   live leg = game.season.leg
 

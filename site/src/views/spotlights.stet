@@ -13,15 +13,15 @@ pub view Spotlights() {
     <mask id="spotlights">
       <rect x="-200%" y="-200%" width="500%" height="500%" fill="white"/>
       for larva, spot in @spots key larva {
-        if game.hunt.is_hiding(larva) { <circle cx={spot.x} cy={spot.y} r={radius}/> }
+        if game.play.hunt().is_hiding(larva) { <circle cx={spot.x} cy={spot.y} r={radius}/> }
       }
     </mask>
     <rect class="dusk" x="-200%" y="-200%" width="500%" height="500%" mask="url(#spotlights)"/>
     for larva, spot in @spots key larva {
-      if game.hunt.is_hiding(larva) {
+      if game.play.hunt().is_hiding(larva) {
         <circle class="missed" cx={spot.x} cy={spot.y} r={radius}/>
       } else {
-        <text x={spot.x} y={spot.y}>{wording.seconds(game.hunt.survival[larva])}</text>
+        <text x={spot.x} y={spot.y}>{wording.seconds(game.play.hunt().survival[larva])}</text>
       }
     }
   </svg>
